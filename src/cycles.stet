@@ -1,0 +1,37 @@
+// What string work costs on the imaginary processor. The string routines count their steps, and
+// this module prices them, at the same rates for both machines.
+
+// The processor runs at 1 MHz.
+pub const per_second = 1_000_000
+
+// The prices are made up, but are close to what a 6502 would take.
+pub table Step     | cycles: Int {
+  start_join       | 250
+  copy_byte        | 16
+  write_trailer    | 24
+  start_collection | 120
+  start_search     | 60
+  read_descriptor  | 32
+  read_trailer     | 45
+  move_string      | 70
+}
+
+// How many times each step was taken.
+pub type Work { counts: [Size; Step.all.size] = [0; Step.all.size] }
+
+pub fn Work.new() -> Work { Work {} }
+
+pub fn Work.add(edit self, step: Step, times: Size = 1) { @counts[Int(step)] += times }
+
+pub fn Work.count(self, step: Step) -> Size { @counts[Int(step)] }
+
+pub fn Work.cycles(self) -> Int { Step.all.sum(step => @count(step) * step.cycles) }
+
+test "work costs the sum of its steps" {
+  var work = Work()
+  expect work.cycles() == 0
+  work.add(:start_join)
+  work.add(:copy_byte, 10)
+  work.add(:copy_byte, 5)
+  expect work.count(:copy_byte) == 15 and work.cycles() == 250 + 15 * 16
+}

@@ -1,0 +1,57 @@
+// The memory map of the Sibyl-79, and the formats of the things in it.
+//
+//   $0000  descriptors   3 bytes each: the string's length, then its address, low byte first
+//          free space
+//          strings       live and dead ones mixed, growing down toward the descriptors
+//   $FF00  devices       never any RAM here, which leaves $FF free to be the dead marker
+//
+// An empty string takes no space, and has address 0. With back-links, every other string is
+// followed by a trailer of two bytes:
+//
+//   H E R O N  low  high   a live string, and the address of the descriptor that owns it
+//   H E R O N   5   $FF    a dead string, its length, and the dead marker
+
+pub const max_ram_bytes = 0xff00
+pub const descriptor_bytes = 3
+pub const max_descriptors = max_ram_bytes / descriptor_bytes
+pub const max_string_bytes = 255
+const dead_marker = 0xff
+
+pub table Design | trailer_bytes: Size {
+  searched       | 0
+  linked         | 2
+}
+
+// A position in the table of descriptors.
+pub type Slot = Int where 0 <= it < max_descriptors
+
+pub type Trailer = live(owner: Slot) | dead(length: u8)
+
+// Returns the trailer as the 16-bit word that's stored in RAM.
+pub fn Trailer.word(self) -> u16 {
+  match self {
+    :live(owner) => u16(owner * descriptor_bytes)
+    :dead(length) => u16(dead_marker * 256 + Int(length))
+  }
+}
+
+pub fn Trailer.of_word(word: u16) -> Trailer {
+  if word / 256 == dead_marker {
+    :dead(u8(word % 256))
+  } else {
+    :live(Int(word) / descriptor_bytes)
+  }
+}
+
+// A trailer reads back as it was written, so no back-link can be mistaken for a dead marker.
+claim every trailer: Trailer { Trailer.of_word(trailer.word()) == trailer }
+
+expect Trailer.live(0x111).word() == 0x0333
+expect Trailer.dead(5).word().le_bytes() == [5, 0xff]
+expect Trailer.of_word(0xfefd) == :live(max_descriptors - 1)
+
+pub fn fits_in_ram(descriptors: Size, space_bytes: Size) -> Bool {
+  descriptors * descriptor_bytes + space_bytes <= max_ram_bytes
+}
+
+expect fits_in_ram(10, 0xff00 - 30) and not fits_in_ram(10, 0xff00 - 29)
