@@ -1,0 +1,106 @@
+// The descriptors and strings in one machine's RAM. layout.stet has the map.
+import ./cycles { Work }
+import ./layout { Design, Slot, Trailer, descriptor_bytes, max_ram_bytes, max_string_bytes }
+
+pub type Space {
+  pub readonly design: Design,
+  pub readonly descriptors: Size,
+  ram: List<u8>,
+  bottom: Size,  // The address of the lowest string. All below it is free, down to the descriptors.
+}
+
+// Something that can be joined to a string: a literal in the program, or another string in RAM.
+pub type Part = literal(List<u8>) | string(Slot)
+
+// Every descriptor starts with an empty string.
+pub fn Space.new(design: Design, descriptors: Size, space_bytes: Size) -> Space {
+  require layout.fits_in_ram(descriptors, space_bytes)
+
+  size = descriptors * descriptor_bytes + space_bytes
+  Space { design, descriptors, ram: List.filled(size, u8(0)), bottom: size }
+}
+
+pub fn Space.text(self, slot: Slot) -> [u8] { @ram[@address(slot)..][..@length(slot)] }
+
+pub fn Space.bytes_of(self, part: Part) -> [u8] {
+  match part {
+    :literal(bytes) => bytes
+    :string(slot) => @text(slot)
+  }
+}
+
+pub fn Space.joined_length(self, slot: Slot, part: Part) -> Size {
+  @length(slot) + @bytes_of(part).size
+}
+
+// This leaves out the garbage that a collection would free.
+pub fn Space.free_bytes(self) -> Int { @bottom - @descriptors * descriptor_bytes }
+
+pub fn Space.has_room(self, length: Size) -> Bool {
+  length + @design.trailer_bytes <= @free_bytes()
+}
+
+// Gives the slot a new string, which is its old one followed by the part. The part may be the
+// slot's own string. Addresses are read here, after any collection that made the room.
+pub fn Space.join(edit self, slot: Slot, part: Part, edit work: Work) {
+  require 1 <= @joined_length(slot, part) <= max_string_bytes
+  require @has_room(@joined_length(slot, part))
+
+  left = @length(slot)
+  length = @joined_length(slot, part)
+  address = @bottom - @design.trailer_bytes - length
+  @ram.copy_items(@address(slot), address, left)
+  match part {
+    :literal(bytes) => @ram[address + left..address + length].copy_from(bytes)
+    :string(source) => @ram.copy_items(@address(source), address + left, @length(source))
+  }
+
+  work.add(:copy_byte, length)
+  @bottom = address
+  @release(slot, edit work)
+  @bind(slot, address, length, edit work)
+}
+
+// Passes a string from one descriptor to another without copying it, and leaves the first empty.
+pub fn Space.hand_over(edit self, from: Slot, to: Slot, edit work: Work) {
+  require from != to
+
+  @release(to, edit work)
+  if @length(from) == 0 { return }
+  @bind(to, @address(from), @length(from), edit work)
+  @set_descriptor(from, 0, 0)
+}
+
+// Empties a slot. Its string stays in RAM as garbage until the next collection.
+pub fn Space.release(edit self, slot: Slot, edit work: Work) {
+  if @length(slot) == 0 { return }
+  @write_trailer(slot, :dead(u8(@length(slot))), edit work)
+  @set_descriptor(slot, 0, 0)
+}
+
+fn Space.bind(edit self, slot: Slot, address: Size, length: Size, edit work: Work) {
+  @set_descriptor(slot, address, length)
+  @write_trailer(slot, :live(slot), edit work)
+}
+
+fn Space.write_trailer(edit self, slot: Slot, trailer: Trailer, edit work: Work) {
+  if @design is :searched { return }
+  @ram.store_le16(@address(slot) + @length(slot), trailer.word())
+  work.add(:write_trailer)
+}
+
+fn Space.length(self, slot: Slot) -> Size { @ram[@descriptor_at(slot)] }
+
+fn Space.address(self, slot: Slot) -> Size { @ram.load_le16(@descriptor_at(slot) + 1) }
+
+fn Space.set_descriptor(edit self, slot: Slot, address: Size, length: Size) {
+  at = @descriptor_at(slot)
+  @ram[at] = u8(length)
+  @ram.store_le16(at + 1, u16(address))
+}
+
+fn Space.descriptor_at(self, slot: Slot) -> Size {
+  require slot < @descriptors
+
+  slot * descriptor_bytes
+}
