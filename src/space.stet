@@ -1,4 +1,6 @@
 // The descriptors and strings in one machine's RAM. layout.stet has the map.
+part search
+
 import ./cycles { Work }
 import ./layout { Design, Slot, Trailer, descriptor_bytes, max_ram_bytes, max_string_bytes }
 
@@ -76,6 +78,18 @@ pub fn Space.release(edit self, slot: Slot, edit work: Work) {
   if @length(slot) == 0 { return }
   @write_trailer(slot, :dead(u8(@length(slot))), edit work)
   @set_descriptor(slot, 0, 0)
+}
+
+// Moves a live string and its trailer up against the strings that this collection has already
+// packed. Both collectors go from the top down, so this only ever overwrites garbage.
+fn Space.pack(edit self, slot: Slot, edit work: Work) {
+  size = @length(slot) + @design.trailer_bytes
+  @bottom -= size
+  if @bottom == @address(slot) { return }
+  @ram.copy_items(@address(slot), @bottom, size)
+  @set_descriptor(slot, @bottom, @length(slot))
+  work.add(:move_string)
+  work.add(:copy_byte, size)
 }
 
 fn Space.bind(edit self, slot: Slot, address: Size, length: Size, edit work: Work) {
