@@ -1,5 +1,5 @@
 // The descriptors and strings in one machine's RAM. layout.stet has the map.
-part search
+part audit, search, sweep
 
 import ./cycles { Work }
 import ./layout { Design, Slot, Trailer, descriptor_bytes, max_ram_bytes, max_string_bytes }
@@ -78,6 +78,22 @@ pub fn Space.release(edit self, slot: Slot, edit work: Work) {
   if @length(slot) == 0 { return }
   @write_trailer(slot, :dead(u8(@length(slot))), edit work)
   @set_descriptor(slot, 0, 0)
+}
+
+// Packs the live strings against the top of RAM, and returns the work that it took.
+pub fn Space.collect(edit self) -> Work {
+  tested claim if (old self).is_sound() {
+    @is_sound() and every slot in 0..@descriptors { @text(slot) == (old self).text(slot) }
+  }
+
+  var work = Work()
+  work.add(:start_collection)
+  match @design {
+    :searched => @collect_by_searching(edit work)
+    :linked => @collect_by_sweeping(edit work)
+  }
+
+  work
 }
 
 // Moves a live string and its trailer up against the strings that this collection has already

@@ -48,8 +48,8 @@ fn littered(design: Design) -> Space {
 }
 
 test "the old collector reads every descriptor for each string, and once more to finish" {
-  var space = littered(:searched), work = Work()
-  space.collect_by_searching(edit work)
+  var space = littered(:searched)
+  work = space.collect()
   expect space.ram[space.bottom..] == "MOONOWLSKEY"
   expect space.text(0) == "OWLS" and space.text(1) == "MOON" and space.text(2) == "KEY"
   expect work.count(:start_search) == 4 and work.count(:read_descriptor) == 4 * 4
@@ -69,4 +69,95 @@ test "the search reaches the last slot of the largest table" {
   table.store_le16(max_ram_bytes - 2, 0xfeff)
   expect highest_string_below(table, 0xff00) == layout.max_descriptors - 1
   expect highest_string_below(table, 0xfeff) is none
+}
+
+test "the new collector reads each trailer once, and only the descriptors that they lead to" {
+  var space = littered(:linked)
+  work = space.collect()
+  expect space.ram[space.bottom..] == concat(["MOON", [3, 0], "OWLS", [0, 0], "KEY", [6, 0]])
+  expect space.text(0) == "OWLS" and space.text(1) == "MOON" and space.text(2) == "KEY"
+  expect work.count(:read_trailer) == 4 and work.count(:read_descriptor) == 3
+  expect work.count(:start_search) == 0
+  expect work.count(:move_string) == 2 and work.count(:copy_byte) == 12
+}
+
+test "a space of no bytes can be collected" {
+  var space = Space(each(Design.all), 1, 0)
+  expect space.collect().count(:move_string) == 0 and space.free_bytes() == 0
+}
+
+test "the audit notices any damage to a trailer or a descriptor" {
+  var space = littered(:linked)
+  expect space.is_sound()
+
+  // These are the 12 bytes of descriptors, and the trailers of MOON, OWLS, the dead OWL and KEY.
+  space.ram[each(0, 1, 2, 3, 4, 5, 6, 7, 8, 9, 10, 11, 24, 25, 30, 31, 35, 36, 40, 41)] ^= 1
+  expect not space.is_sound()
+}
+
+test "the audit notices strings that overlap" {
+  var space = littered(:searched)
+  expect space.is_sound()
+  space.set_descriptor(3, space.address(1), each(2, 4, 5))
+  expect not space.is_sound()
+}
+
+type FewSlots = Int where 0 <= it < 4
+type FewBytes = Int where 0 <= it <= 60
+
+// Strings made of these bytes look like back-links and dead markers.
+table Decoy | byte: u8 {
+  zero      | 0
+  three     | 3
+  marker    | 0xff
+}
+
+type Action =
+  | add_bytes(FewSlots, List<Decoy>)
+  | add_string(FewSlots, FewSlots)
+  | hand_over(FewSlots, FewSlots)
+  | release(FewSlots)
+  | collect
+
+fn Space.join_if_room(edit self, slot: Slot, part: Part) -> Bool {
+  length = @joined_length(slot, part)
+  if length == 0 or not @has_room(length) { return false }
+  var work = Work()
+  @join(slot, part, edit work)
+  true
+}
+
+test "strings agree with plain lists, and links stay sound" (
+  design: Design,
+  space_bytes: FewBytes,
+  actions: List<Action>,
+) {
+  var space = Space(design, 4, space_bytes), model = List.filled(4, List<u8>()), work = Work()
+  for action in actions + [:collect] {
+    match action {
+      :add_bytes(slot, decoys) => {
+        bytes = decoys.map(decoy => decoy.byte)
+        if space.join_if_room(slot, :literal(bytes)) { model[slot] += bytes }
+      }
+      :add_string(slot, source) => if space.join_if_room(slot, :string(source)) {
+        model[slot] = model[slot] + model[source]
+      }
+      :hand_over(from, to) => if from != to {
+        space.hand_over(from, to, edit work)
+        model[to] = replace(edit model[from], [])
+      }
+      :release(slot) => {
+        space.release(slot, edit work)
+        model[slot] = []
+      }
+      :collect => {
+        _ = space.collect()
+        links = if design is :linked { 2 * model.count(text => text.size > 0) } else { 0 }
+        expect space.free_bytes() == space_bytes - model.sum(text => text.size) - links
+      }
+    }
+
+    expect space.is_sound()
+    for slot, text in model { expect space.text(slot) == text }
+  }
 }
