@@ -1,0 +1,110 @@
+fn literal(text: Str) -> Part { :literal(copy text.bytes) }
+
+// A machine of three variables whose second string sits below a dead one, so that it has to move.
+fn with_garbage_on_top(design: Design, space_bytes: Size) -> Machine {
+  var machine = Machine(design, 3, space_bytes)
+  machine.let(0, [literal("GARBAGE GARBAGE ")])
+  machine.let(1, [literal("HERON")])
+  machine.let(0, [])
+  machine
+}
+
+test "a collection in the middle of a join moves both halves, and changes neither" {
+  design = each(Design.all)
+  var machine = with_garbage_on_top(design, 30 + 3 * design.trailer_bytes)
+
+  // There's room for SILVER, and then none for SILVER HERON.
+  machine.let(2, [literal("SILVER "), :string(1)])
+  expect machine.pauses.count == 1 and machine.pauses.longest.count(:move_string) == 2
+  expect machine.space.text(2) == "SILVER HERON" and machine.space.text(1) == "HERON"
+  expect machine.space.is_sound()
+}
+
+test "running out of space halfway through a join leaves the variables as they were" {
+  var machine = with_garbage_on_top(each(Design.all), 25)
+  expect machine.let(1, [:string(1), :string(1), :string(1)]) fails :out_of_space
+  expect machine.space.text(1) == "HERON" and machine.space.is_sound()
+
+  // Nothing of the failed statement is left behind.
+  machine.let(2, [literal("OWL")])
+  expect machine.space.text(2) == "OWL"
+}
+
+test "a string can have 255 bytes and no more" {
+  var machine = Machine(each(Design.all), 2, 600)
+  longest = List.filled(255, u8(0xff))
+  for _ in 0..3 { machine.let(0, [:literal(longest)]) }
+  expect machine.pauses.count == 1
+  expect machine.let(0, [:string(0), literal("!")]) fails :string_too_long
+  expect machine.space.text(0) == longest and machine.space.is_sound()
+}
+
+// The cycles that it takes to collect this many live strings, when all of them have to move.
+fn pause_for(design: Design, strings: Size) -> Int {
+  var machine = Machine(design, strings, 1 + strings * 4 + (strings + 1) * design.trailer_bytes)
+  machine.let(0, [literal("X")])
+  machine.let(0, [])
+  for variable in 0..strings { machine.let(variable, [literal("MOON")]) }
+  machine.let(0, [literal("X")])
+  expect machine.pauses.count == 1
+  machine.pauses.total_cycles
+}
+
+test "the old pause is quadratic in the live strings, and the new one is linear" {
+  n = each(1, 10, 100, 400)
+  expect pause_for(:searched, n) == 120 + (n + 1) * (60 + (n + 1) * 32) + n * (70 + 4 * 16)
+  expect pause_for(:linked, n) == 120 + (n + 1) * 45 + n * (32 + 70 + 6 * 16)
+}
+
+type Variable = Int where 0 <= it < 4
+type Room = Int where 0 <= it <= 700
+type Length = Int where 0 <= it <= 140
+type Term = run(u8, Length) | word(List<u8>) | variable(Variable)
+data Assignment { target: Variable, terms: List<Term> }
+
+// What LET should make, worked out on plain lists that leave no garbage. A join needs room for its
+// result, beside all the variables and the string so far.
+fn model_value(values: [List<u8>], parts: [Part], link_bytes: Int, room: Int) -> List<u8> {
+  var value = List<u8>()
+  for part in parts {
+    joined = value + match part {
+      :literal(bytes) => bytes
+      :string(variable) => values[variable]
+    }
+
+    if joined == value { continue }
+    if joined.size > 255 { fail Error.string_too_long }
+    live = (values + [value, joined]).filter(text => text.size > 0)
+    if live.sum(text => text.size + link_bytes) > room { fail Error.out_of_space }
+    value = joined
+  }
+
+  value
+}
+
+test "LET agrees with a model, and only runs out when the live strings leave no room" (
+  design: Design,
+  room: Room,
+  program: List<Assignment>,
+) {
+  var machine = Machine(design, 4, room), values = List.filled(4, List<u8>())
+  for assignment in program {
+    parts = assignment.terms.map(term => match term {
+      :run(byte, length) => Part.literal(List.filled(length, byte))
+      :word(bytes) => Part.literal(bytes)
+      :variable(variable) => Part.string(variable)
+    })
+
+    var expected: Error? = none, actual: Error? = none
+    link_bytes = if design is :linked { 2 } else { 0 }
+    {
+      values[assignment.target] = model_value(values, parts, link_bytes, room)
+    } catch e {
+      expected = e
+    }
+
+    machine.let(assignment.target, parts) catch e { actual = e }
+    expect actual == expected and machine.space.is_sound()
+    for variable, value in values { expect machine.space.text(variable) == value }
+  }
+}
