@@ -1,0 +1,62 @@
+fn scenes_of(setup: Setup) -> (List<Scene>, Outcome) {
+  var scenes = List<Scene>()
+  outcome = run(setup, scene => scenes.push(scene))
+  (scenes, outcome)
+}
+
+fn words_of(scenes: [Scene]) -> List<Text> {
+  scenes.flat_map(scene => scene.lines.map(line => line.text))
+}
+
+fn cycles_of(wait: Wait) -> Int {
+  if wait is :paused(cycles) { cycles } else { 0 }
+}
+
+type FewCards = Int where 1 <= it <= 12
+type Room = Int where 0 <= it <= 500
+
+// `run` panics if a machine prints or holds a wrong string, so this checks that in every setup too.
+test "less room may cut a session short, but never changes what's said" (
+  cards: FewCards,
+  space_bytes: Room,
+  seed: Int,
+) {
+  (scenes, outcome) = scenes_of(Setup { cards, space_bytes, visitors: 2, seed })
+  (uncollected, roomy) = scenes_of(Setup { cards, space_bytes: 4000, visitors: 2, seed })
+  expect roomy.searched.machine.pauses.count == 0 and roomy.linked.machine.pauses.count == 0
+  expect words_of(uncollected).strip_prefix(words_of(scenes)) is not none
+
+  for side in [outcome.searched, outcome.linked] {
+    match side.ran_out {
+      none => expect side.fortunes_told == 2 and words_of(scenes) == words_of(uncollected)
+      some(:dealing) => expect side.fortunes_told == 0
+      some(:reading(visitor)) => expect side.fortunes_told == visitor - 1
+    }
+  }
+
+  // Links can only cost room.
+  expect outcome.linked.fortunes_told <= outcome.searched.fortunes_told
+}
+
+test "with enough room both machines finish, and every pause is shown before some line" {
+  (scenes, outcome) =
+    scenes_of(Setup { cards: 40, space_bytes: 900, visitors: 20, seed: each(0..3) })
+  expect outcome.searched.fortunes_told == 20 and outcome.linked.fortunes_told == 20
+  expect outcome.linked.machine.pauses.count > outcome.searched.machine.pauses.count > 20
+
+  lines = scenes.flat_map(scene => scene.lines)
+  expect lines.size == 1 + 20 * 6
+  expect lines.sum(line => cycles_of(line.searched)) == outcome.searched.machine.pauses.total_cycles
+  expect lines.sum(line => cycles_of(line.linked)) == outcome.linked.machine.pauses.total_cycles
+}
+
+test "the old machine carries on when only the links don't fit" {
+  (scenes, outcome) = scenes_of(Setup { cards: 200, space_bytes: 2400, visitors: 1, seed: 1 })
+  expect outcome.linked.ran_out == :dealing and outcome.searched.fortunes_told == 1
+  expect scenes.all(scene => scene.lines.all(line => line.linked is :out_of_space))
+}
+
+test "the session ends as soon as both machines have run out" {
+  (scenes, _) = scenes_of(Setup { cards: 9, space_bytes: 20, visitors: 1 << 50, seed: 1 })
+  expect scenes == [Scene { stage: :dealing, lines: [] }]
+}
