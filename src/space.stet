@@ -14,6 +14,9 @@ pub type Space {
 // Something that can be joined to a string: a literal in the program, or another string in RAM.
 pub type Part = literal(List<u8>) | string(Slot)
 
+// What the live strings take up. The spare bytes are the rest of the string space, free or garbage.
+pub data Usage { strings: Int, text_bytes: Int, link_bytes: Int, spare_bytes: Int }
+
 // Every descriptor starts with an empty string.
 pub fn Space.new(design: Design, descriptors: Size, space_bytes: Size) -> Space {
   require layout.fits_in_ram(descriptors, space_bytes)
@@ -40,6 +43,15 @@ pub fn Space.free_bytes(self) -> Int { @bottom - @descriptors * descriptor_bytes
 
 pub fn Space.has_room(self, length: Size) -> Bool {
   length + @design.trailer_bytes <= @free_bytes()
+}
+
+pub fn Space.usage(self) -> Usage {
+  lengths = List.filled_by(@descriptors, slot => @length(slot))
+  strings = lengths.count(length => length > 0)
+  text_bytes = lengths.sum()
+  link_bytes = strings * @design.trailer_bytes
+  space_bytes = @ram.size - @descriptors * descriptor_bytes
+  Usage { strings, text_bytes, link_bytes, spare_bytes: space_bytes - text_bytes - link_bytes }
 }
 
 // Gives the slot a new string, which is its old one followed by the part. The part may be the

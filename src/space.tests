@@ -47,6 +47,12 @@ fn littered(design: Design) -> Space {
   space
 }
 
+expect littered(:searched).usage()
+  == Usage { strings: 3, text_bytes: 11, link_bytes: 0, spare_bytes: 19 }
+
+expect littered(:linked).usage()
+  == Usage { strings: 3, text_bytes: 11, link_bytes: 6, spare_bytes: 13 }
+
 test "the old collector reads every descriptor for each string, and once more to finish" {
   var space = littered(:searched)
   work = space.collect()

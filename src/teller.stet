@@ -12,7 +12,10 @@ const name_variable = 0
 const line_variable = 1
 const first_card_variable = 2
 
-pub type Cards = Int where 1 <= it <= layout.max_descriptors - first_card_variable
+// A larger deck's descriptors wouldn't fit in RAM, beside the other variables' and LET's own.
+const max_cards = layout.max_descriptors - first_card_variable - 1
+
+pub type Cards = Int where 1 <= it <= max_cards
 
 pub fn variables_for(cards: Cards) -> Size { first_card_variable + cards }
 

@@ -1,0 +1,45 @@
+// These tests run the real main on a simulated machine.
+import server/scenarios { CommandResult, run_command }
+
+const small_report: [u8] = embed "../test/small.out"
+
+fn with_tool(scene: fn()) { scenarios.run(main, autostart: false, scene) }
+
+test "the whole report for a small deck" with scenarios {
+  with_tool(() => {
+    expect run_command("--cards 100 --space 2000 --visitors 5")
+      == CommandResult { stdout: small_report.utf8_lossy() }
+  })
+}
+
+test "running out of space is reported for each machine, and exits with 1" with scenarios {
+  with_tool(() => {
+    links_only = run_command("--cards 200 --space 2400 --visitors 1")
+    expect links_only.exit_code == 1
+    expect links_only.stdout.contains("?OUT OF STRING SPACE (back-links) while naming the cards.")
+    expect links_only.stdout.count("?OUT OF") == 1 and not links_only.stdout.contains("the same")
+
+    both = run_command("--cards 1 --space 0")
+    expect both.exit_code == 1 and both.stdout.count("?OUT OF") == 2
+  })
+}
+
+test "a session that never fills the space says so" with scenarios {
+  with_tool(() => {
+    result = run_command("--cards 1 --visitors 0")
+    expect result.exit_code == 0 and result.stdout.contains("never had to collect")
+  })
+}
+
+test "the descriptors and the string space have to fit in RAM" with scenarios {
+  with_tool(() => {
+    expect run_command("--cards 1 --visitors 1 --space 65268").exit_code == 0
+    expect run_command("--cards 1 --visitors 1 --space 65269") == CommandResult {
+      exit_code: 2,
+      stderr: "freeze: with --cards 1, RAM only has room for --space 65268 (see --help)\n",
+    }
+
+    expect run_command(each("--cards 0", "--cards 21758", "--space -1", "--visitors -1")).exit_code
+      == 2
+  })
+}

@@ -1,0 +1,122 @@
+// Words the comparison for a terminal of 80 columns.
+import unicode
+import ./cycles
+import ./layout { Design }
+import ./machine { Machine }
+import ./session { Outcome, Run, Setup }
+
+table title(design: Design) -> Str {
+  :searched => "old search"
+  :linked   => "back-links"
+}
+
+pub fn heading(setup: Setup) -> Text {
+  """
+    THE FORTUNE TELLER'S FREEZE
+    A Sibyl-79 at 1 MHz, with {counted(setup.space_bytes, "byte")} of string space.
+    {counted(setup.cards, "card")}, {counted(setup.visitors, "visitor")}, seed {setup.seed}.
+    """
+}
+
+pub fn summary(outcome: Outcome) -> Text {
+  [
+    figures(outcome),
+    why_it_freezes(outcome.searched.machine),
+    the_cure(outcome.linked.machine),
+    verdict(outcome),
+  ].join("\n\n")
+}
+
+fn figures(outcome: Outcome) -> Text {
+  var rows: List<List<Text>> = [["", title(:searched), title(:linked)]]
+  linked = column(outcome.linked)
+  for row, (label, searched) in column(outcome.searched) {
+    rows.push([label, searched, linked[row].1])
+  }
+
+  unicode.format_table(rows, [:left, :right, :right]).trim_end()
+}
+
+fn column(run: Run) -> List<(Text, Text)> {
+  pauses = run.machine.pauses
+  usage = run.machine.space.usage()
+  average = if pauses.count == 0 { "-" } else { (pauses.total_cycles / pauses.count).with_commas() }
+  [
+    ("Fortunes told", run.fortunes_told.with_commas()),
+    ("Collections", pauses.count.with_commas()),
+    ("Longest pause, in cycles", pauses.longest.cycles().with_commas()),
+    ("  by the clock", clock_time(pauses.longest.cycles())),
+    ("  descriptors read", pauses.longest.count(:read_descriptor).with_commas()),
+    ("  bytes moved", pauses.longest.count(:copy_byte).with_commas()),
+    ("Average pause, in cycles", average),
+    ("All pauses, in cycles", pauses.total_cycles.with_commas()),
+    ("  by the clock", clock_time(pauses.total_cycles)),
+    ("Other string work, in cycles", run.machine.other_work.cycles().with_commas()),
+    ("Live strings at the end", usage.strings.with_commas()),
+    ("  bytes of text", usage.text_bytes.with_commas()),
+    ("  bytes of links", usage.link_bytes.with_commas()),
+    ("  bytes to spare", usage.spare_bytes.with_commas()),
+  ]
+}
+
+fn why_it_freezes(searched: Machine) -> Text {
+  if searched.pauses.count == 0 {
+    return "The old machine never had to collect. Try more visitors, or less space."
+  }
+
+  descriptors = searched.space.descriptors.with_commas()
+  searches = counted(searched.pauses.longest.count(:start_search), "time")
+  """
+    Why it freezes: to find each next string to move, the old collector reads all
+    {descriptors} descriptors. In its longest pause, it did that {searches}.
+    Twice the strings would mean twice the searches, each twice as long.
+    """
+}
+
+fn the_cure(linked: Machine) -> Text {
+  price = counted(linked.space.usage().link_bytes, "byte")
+  """
+    The cure: two bytes after each string name its descriptor, or mark it as dead,
+    so one sweep from the top finds every string without a search.
+    The price is {price} of live links, and a space that fills sooner.
+    """
+}
+
+// The session has checked all that this says, or it would have panicked.
+fn verdict(outcome: Outcome) -> Text {
+  var lines = [outcome.searched, outcome.linked].filter_map(run => out_of_space(run))
+  shared = min(outcome.searched.fortunes_told, outcome.linked.fortunes_told)
+  if shared > 0 {
+    lines.push("Both machines told the same {counted(shared, "fortune")}.")
+  }
+
+  lines.push("Checked: every live string is intact, and every back-link leads to its owner.")
+  lines.join("\n")
+}
+
+fn out_of_space(run: Run) -> Text? {
+  when = match try run.ran_out {
+    :dealing => "while naming the cards"
+    :reading(visitor) => "during visitor {visitor.with_commas()}'s reading"
+  }
+
+  """
+    ?OUT OF STRING SPACE ({title(run.machine.space.design)}) {when}.
+    That machine stopped there, so its figures cover only part of the session.
+    """
+}
+
+// How long someone at the keyboard would wait. It's rounded down.
+fn clock_time(cycle_count: Int) -> Text {
+  millis = cycle_count / (cycles.per_second / 1000)
+  seconds = millis / 1000
+  if cycle_count > 0 and millis == 0 { return "< 1 ms" }
+  if seconds < 1 { return "{millis} ms" }
+  if seconds < 60 { return "{seconds}.{millis / 100 % 10} s" }
+  if seconds < 3600 { return "{seconds / 60} min {seconds % 60} s" }
+  "{(seconds / 3600).with_commas()} h {seconds / 60 % 60} min"
+}
+
+fn counted(count: Int, noun: Str) -> Text {
+  "{count.with_commas()} {noun}{if count == 1 { "" } else { "s" }}"
+}
