@@ -1,7 +1,7 @@
 import cli
 import ./layout
 import ./report
-import ./session { Setup }
+import ./session { Outcome, Scene, Setup }
 import ./teller { Cards }
 
 // Runs a fortune teller on an imaginary 1979 computer, and times its string collection pauses with
@@ -11,11 +11,25 @@ data Options {
   space: Size = 40_960,  // bytes of string space on each machine
   visitors: Size = 200,  // fortunes to tell
   seed: Int = 1979,      // picks the cards and the prophecies
+  transcript: Bool,      // print every fortune and every pause
 }
 
 Options is cli.Cli { space as "--space BYTES" }
 
 const program = "freeze"
+
+fn print_scene(scene: Scene) { Console.print("{report.transcript(scene)}\n") }
+
+// Prints the first prophecy that the old machine froze in, or failing that, the last scene.
+fn run_with_sample(setup: Setup) -> Outcome {
+  var sample: Scene? = none
+  outcome = session.run(setup, scene => {
+    if sample is not some(kept) or not report.freezes_mid_prophecy(kept) { sample = scene }
+  })
+
+  if sample is some(scene) { print_scene(scene) }
+  outcome
+}
 
 fn main() -> u8 {
   options = cli.read<Options>(program) catch e { return cli.report(e) }
@@ -33,7 +47,12 @@ fn main() -> u8 {
   }
 
   Console.print("{report.heading(setup)}\n")
-  outcome = session.run(setup, _ => {})
+  outcome = if options.transcript {
+    session.run(setup, print_scene)
+  } else {
+    run_with_sample(setup)
+  }
+
   Console.print(report.summary(outcome))
   if outcome.searched.is_running() and outcome.linked.is_running() { 0 } else { 1 }
 }

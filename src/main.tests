@@ -24,6 +24,16 @@ test "running out of space is reported for each machine, and exits with 1" with 
   })
 }
 
+test "--transcript prints every visitor, and the same summary" with scenarios {
+  with_tool(() => {
+    output = run_command("--cards 100 --space 2000 --visitors 5 --transcript").stdout
+    expect output.count("Before the first visitor:\n") == 1 and output.count("\nVisitor ") == 5
+    expect output.count("old search: frozen") == 3 and output.count("back-links: frozen") == 5
+    expect output.cut_text("Fortunes told").1
+      == small_report.utf8_lossy().cut_text("Fortunes told").1
+  })
+}
+
 test "a session that never fills the space says so" with scenarios {
   with_tool(() => {
     result = run_command("--cards 1 --visitors 0")

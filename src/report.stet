@@ -3,7 +3,7 @@ import unicode
 import ./cycles
 import ./layout { Design }
 import ./machine { Machine }
-import ./session { Outcome, Run, Setup }
+import ./session { Outcome, Run, Scene, Setup }
 
 table title(design: Design) -> Str {
   :searched => "old search"
@@ -16,6 +16,30 @@ pub fn heading(setup: Setup) -> Text {
     A Sibyl-79 at 1 MHz, with {counted(setup.space_bytes, "byte")} of string space.
     {counted(setup.cards, "card")}, {counted(setup.visitors, "visitor")}, seed {setup.seed}.
     """
+}
+
+pub fn transcript(scene: Scene) -> Text {
+  caption = match scene.stage {
+    :dealing => "Before the first visitor:"
+    :reading(visitor) => "Visitor {visitor.with_commas()}:"
+  }
+
+  lines = scene.events.map(event => match event {
+    :line(text) => "  {text}"
+    :pause(design, cycle_count) => aside(design, "frozen for {clock_time(cycle_count)}")
+    :out_of_space(design) => aside(design, "out of string space")
+  })
+
+  ([caption] + lines).join("\n")
+}
+
+fn aside(design: Design, what: Str) -> Text { "      . . . {title(design)}: {what} . . ." }
+
+// Whether the old machine froze in a reading, after the teller had begun to speak.
+pub fn freezes_mid_prophecy(scene: Scene) -> Bool {
+  first_line = scene.events.find_where(event => event is :line(_)) else return false
+  scene.stage is :reading(_)
+    and scene.events[first_line..].any(event => event is :pause(:searched, _))
 }
 
 pub fn summary(outcome: Outcome) -> Text {

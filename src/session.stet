@@ -12,18 +12,16 @@ pub data Setup { cards: Cards, space_bytes: Size, visitors: Size, seed: Int }
 
 pub type Stage = dealing | reading(visitor: Size)
 
-// What happened on one machine before a line appeared.
-pub type Wait = paused(cycles: Int) | no_pause | out_of_space
+// A pause is all the collecting that one statement caused.
+pub type Event = line(Text) | pause(Design, cycles: Int) | out_of_space(Design)
 
-pub data Line { text: Text, searched: Wait, linked: Wait }
-pub data Scene { stage: Stage, lines: List<Line> }
+pub data Scene { stage: Stage, events: List<Event> }
 
 // One machine's part in the session.
 pub type Run {
   pub readonly machine: Machine,
   pub readonly fortunes_told: Size = 0,
   pub readonly ran_out: Stage? = none,
-  cycles_paused_at_last_line: Int = 0,
 }
 
 pub data Outcome { setup: Setup, searched: Run, linked: Run }
@@ -60,24 +58,23 @@ type Session { searched: Run, linked: Run, expected: List<List<u8>> }
 fn Session.is_stuck(self) -> Bool { not @searched.is_running() and not @linked.is_running() }
 
 fn Session.play(edit self, stage: Stage, statements: [Statement]) -> Scene {
-  var lines = List<Line>()
+  var scene = Scene { stage, events: [] }
   for statement in statements {
+    if @is_stuck() { break }
     match statement {
       :let(variable, parts) => {
-        @searched.let(variable, parts, stage, @expected)
-        @linked.let(variable, parts, stage, @expected)
+        @searched.let(variable, parts, @expected, edit scene)
+        @linked.let(variable, parts, @expected, edit scene)
         @expected[variable] = parts.flat_map(part => match part {
           :literal(bytes) => bytes
           :string(slot) => @expected[slot]
         })
       }
       :print(variable) => {
-        if @is_stuck() { break }
-        lines.push(Line {
-          text: @expected[variable].utf8() else panic("the teller's words are ASCII"),
-          searched: @searched.print(variable, @expected[variable]),
-          linked: @linked.print(variable, @expected[variable]),
-        })
+        line = @expected[variable].utf8() else panic("the teller's words are ASCII")
+        @searched.check_line(variable, line)
+        @linked.check_line(variable, line)
+        scene.events.push(:line(line))
       }
     }
   }
@@ -87,27 +84,31 @@ fn Session.play(edit self, stage: Stage, statements: [Statement]) -> Scene {
     if @linked.is_running() { @linked.fortunes_told += 1 }
   }
 
-  Scene { stage, lines }
+  scene
 }
 
 pub fn Run.is_running(self) -> Bool { @ran_out is none }
 
-fn Run.let(edit self, variable: Slot, parts: [Part], stage: Stage, before: [List<u8>]) {
+// `before` is what the variables have to hold if the statement fails.
+fn Run.let(edit self, variable: Slot, parts: [Part], before: [List<u8>], edit scene: Scene) {
   if not @is_running() { return }
+
+  cycles_before = @machine.pauses.total_cycles
   @machine.let(variable, parts) catch e {
     if e is :string_too_long { panic("the teller's lines are short") }
-    @ran_out = stage
+    @ran_out = scene.stage
     @audit(before)
   }
+
+  cycles = @machine.pauses.total_cycles - cycles_before
+  if cycles > 0 { scene.events.push(:pause(@machine.space.design, cycles)) }
+  if not @is_running() { scene.events.push(:out_of_space(@machine.space.design)) }
 }
 
-fn Run.print(edit self, variable: Slot, expected: [u8]) -> Wait {
-  if not @is_running() { return :out_of_space }
-  if @machine.space.text(variable) != expected { panic("a machine told the wrong fortune") }
-
-  total = @machine.pauses.total_cycles
-  cycles = total - replace(edit @cycles_paused_at_last_line, total)
-  if cycles == 0 { :no_pause } else { :paused(cycles) }
+fn Run.check_line(self, variable: Slot, line: Str) {
+  if @is_running() and @machine.space.text(variable) != line.bytes {
+    panic("a machine told the wrong fortune")
+  }
 }
 
 fn Run.audit(self, expected: [List<u8>]) {

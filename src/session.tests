@@ -4,12 +4,13 @@ fn scenes_of(setup: Setup) -> (List<Scene>, Outcome) {
   (scenes, outcome)
 }
 
-fn words_of(scenes: [Scene]) -> List<Text> {
-  scenes.flat_map(scene => scene.lines.map(line => line.text))
-}
+fn events_of(scenes: [Scene]) -> List<Event> { scenes.flat_map(scene => scene.events) }
 
-fn cycles_of(wait: Wait) -> Int {
-  if wait is :paused(cycles) { cycles } else { 0 }
+fn words_of(scenes: [Scene]) -> List<Event> { events_of(scenes).filter(event => event is :line(_)) }
+
+fn cycles_paused(scenes: [Scene], design: Design) -> Int {
+  events_of(scenes)
+    .sum(event => if event is :pause(who, cycles) and who == design { cycles } else { 0 })
 }
 
 type FewCards = Int where 1 <= it <= 12
@@ -38,25 +39,26 @@ test "less room may cut a session short, but never changes what's said" (
   expect outcome.linked.fortunes_told <= outcome.searched.fortunes_told
 }
 
-test "with enough room both machines finish, and every pause is shown before some line" {
+test "with enough room both machines finish, and every pause is in some scene" {
   (scenes, outcome) =
     scenes_of(Setup { cards: 40, space_bytes: 900, visitors: 20, seed: each(0..3) })
   expect outcome.searched.fortunes_told == 20 and outcome.linked.fortunes_told == 20
   expect outcome.linked.machine.pauses.count > outcome.searched.machine.pauses.count > 20
 
-  lines = scenes.flat_map(scene => scene.lines)
-  expect lines.size == 1 + 20 * 6
-  expect lines.sum(line => cycles_of(line.searched)) == outcome.searched.machine.pauses.total_cycles
-  expect lines.sum(line => cycles_of(line.linked)) == outcome.linked.machine.pauses.total_cycles
+  expect words_of(scenes).size == 1 + 20 * 6
+  expect cycles_paused(scenes, :searched) == outcome.searched.machine.pauses.total_cycles
+  expect cycles_paused(scenes, :linked) == outcome.linked.machine.pauses.total_cycles
 }
 
 test "the old machine carries on when only the links don't fit" {
   (scenes, outcome) = scenes_of(Setup { cards: 200, space_bytes: 2400, visitors: 1, seed: 1 })
   expect outcome.linked.ran_out == :dealing and outcome.searched.fortunes_told == 1
-  expect scenes.all(scene => scene.lines.all(line => line.linked is :out_of_space))
+  expect events_of(scenes).filter(event => event is :out_of_space(_)) == [:out_of_space(:linked)]
+  expect words_of(scenes).size == 1 + 6
 }
 
 test "the session ends as soon as both machines have run out" {
   (scenes, _) = scenes_of(Setup { cards: 9, space_bytes: 20, visitors: 1 << 50, seed: 1 })
-  expect scenes == [Scene { stage: :dealing, lines: [] }]
+  expect scenes.size == 1 and words_of(scenes).is_empty()
+  expect scenes[0].events.count(event => event is :out_of_space(_)) == 2
 }

@@ -28,7 +28,7 @@ test "a reading prints six lines, ends with one, and depends only on the seed" (
 
 fn longest(choices: [Text]) -> Text { choices.max_by(choice => choice.size) else panic("no words") }
 
-test "the longest line is far inside BASIC's limit, and leaves a terminal room for its pauses" {
+test "the longest line is far inside BASIC's limit, and fits a terminal" {
   card = "{longest(words.qualities)} {longest(words.things)}"
   for phrase in words.verses.flat_map(phrases => phrases) {
     expect phrase.replace("@", longest(words.names)).replace("#", card).size <= 52

@@ -2,6 +2,15 @@ THE FORTUNE TELLER'S FREEZE
 A Sibyl-79 at 1 MHz, with 2,000 bytes of string space.
 100 cards, 5 visitors, seed 1979.
 
+Visitor 1:
+  YOU ARE LATE, CLIVE. I KNEW YOU WOULD BE.
+  YOU LEFT THE CROOKED COMET OUT IN THE RAIN.
+      . . . old search: frozen for 373 ms . . .
+  NOW THE VELVET EEL CROSSES THE CROOKED OWL.
+  AT YOUR NEXT WEDDING, THE BLIND CROWN WILL
+  TEACH YOU TO DANCE THE HUSTLE.
+  THE MISTS CLOSE, CLIVE. SO DO WE, AT FIVE.
+
                               old search  back-links
 Fortunes told                          5           5
 Collections                            3           5
