@@ -108,3 +108,16 @@ test "LET agrees with a model, and only runs out when the live strings leave no 
     for variable, value in values { expect machine.space.text(variable) == value }
   }
 }
+
+test "a descriptor in the last page of RAM keeps its string through collections" {
+  // These descriptors reach $FED5, so their back-links end in $FE, just short of the dead marker.
+  variables = 21_745
+  var machine = Machine(each(Design.all), variables, 42)
+  machine.let(variables - 1, [literal("OWL")])
+  for _ in 0..3 {
+    machine.let(variables - 1, [literal("WET "), :string(variables - 1)])
+  }
+
+  expect machine.pauses.count > 0 and machine.space.is_sound()
+  expect machine.space.text(variables - 1) == "WET WET WET OWL"
+}
