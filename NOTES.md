@@ -17,3 +17,17 @@
    garbage.
 6. The cycles in the report are for work that the collectors really did, at the same prices on both
    machines.
+
+## Other rules
+- The descriptors and the string space share 65,280 bytes of RAM. Options that need more are
+  refused, with the largest `--space` that would fit.
+- A join needs room for its result while both halves, and the variable's old string, are still live.
+- An empty string takes no space and has no link. A string has at most 255 bytes.
+- A collection only starts when a new string doesn't fit. A string that's already in place isn't
+  copied, on either machine.
+- Pauses while the cards are being named count in the report. In a transcript, the collections of
+  one statement are shown as one pause.
+- Only string work costs cycles. Printing and picking random numbers are free.
+- The same options always print the same report. Times and averages are rounded down.
+- Without `--transcript`, the report shows the first prophecy that the old machine froze in, or the
+  last scene if it froze in none.
