@@ -25,6 +25,9 @@ That prints a prophecy that froze, and then the figures. Here are some of them:
     Longest pause, in cycles        201,297,362     881,815
       by the clock                   3 min 21 s      881 ms
       descriptors read                6,267,512       2,503
+    ...
+    Live strings at the end               2,502       2,502
+      bytes of text                      25,694      25,694
       bytes of links                          0       5,004
 
 Other things to try:
