@@ -2,7 +2,7 @@
 part audit, search, sweep
 
 import ./cycles { Work }
-import ./layout { Design, Slot, Trailer, descriptor_bytes, max_ram_bytes, max_string_bytes }
+import ./layout { Design, Slot, Trailer, descriptor_bytes, max_descriptors, max_string_bytes }
 
 pub type Space {
   pub readonly design: Design,

@@ -1,3 +1,5 @@
+import random
+
 fn Space.append(edit self, slot: Slot, text: Str) {
   var work = Work()
   @join(slot, :literal(copy text.bytes), edit work)
@@ -64,17 +66,31 @@ test "the old collector reads every descriptor for each string, and once more to
   expect work.count(:move_string) == 2 and work.count(:copy_byte) == 8
 }
 
-test "the vector search agrees with a plain one" (addresses: List<u16>, limit: u16) {
-  table = addresses.flat_map(address => concat([[1], address.le_bytes()]))
-  highest = addresses.filter(address => 0 < address < limit).max()
-  expect highest_string_below(table, limit).map(slot => addresses[slot]) == highest
+// The owner of the string with the highest address below the limit. Empty strings have address 0.
+fn plain_search(table: [u8], limit: Int) -> Int? {
+  var best = 0, owner: Int? = none
+  for slot in 0..table.size / 3 {
+    address = Int(table.load_le16(slot * 3 + 1))
+    if best < address < limit { (best, owner) = (address, slot) }
+  }
+
+  owner
 }
 
-test "the search reaches the last slot of the largest table" {
-  var table = List.filled(max_ram_bytes, u8(0))
-  table.store_le16(max_ram_bytes - 2, 0xfeff)
-  expect highest_string_below(table, 0xff00) == layout.max_descriptors - 1
-  expect highest_string_below(table, 0xfeff) is none
+test "the vector searches agree with plain ones" (addresses: List<u16>, top: u16) {
+  table = addresses.flat_map(address => concat([[1], address.le_bytes()]))
+  owners = search_below_each(table, top)
+  for search, limit in addresses + [top] {
+    expect Int(owners[search]) == (plain_search(table, limit) else no_string)
+  }
+}
+
+test "the searches reach the last slot of the largest table" {
+  last = layout.max_descriptors - 1
+  var table = List.filled(layout.max_ram_bytes, u8(0))
+  table.store_le16(layout.max_ram_bytes - 2, 0xfeff)
+  owners = search_below_each(table, 0xff00)
+  expect owners[last + 1] == last and owners[last] == no_string
 }
 
 test "the new collector reads each trailer once, and only the descriptors that they lead to" {
@@ -166,4 +182,74 @@ test "strings agree with plain lists, and links stay sound" (
     expect space.is_sound()
     for slot, text in model { expect space.text(slot) == text }
   }
+}
+
+// The two collectors as the Sibyl-79 runs them, a string at a time.
+fn Space.plain_collect(edit self) -> Work {
+  var work = Work(), end: Int = @ram.size
+  work.add(:start_collection)
+  lowest = replace(edit @bottom, @ram.size)
+  match @design {
+    :searched => loop {
+      work.add(:start_search)
+      work.add(:read_descriptor, @descriptors)
+      slot = plain_search(@ram[..@descriptors * 3], end) else break
+      end = @address(slot)
+      @plain_pack(slot, edit work)
+    }
+    :linked => while end > lowest {
+      end -= 2
+      work.add(:read_trailer)
+      match Trailer.of_word(@ram.load_le16(end)) {
+        :dead(length) => end -= length
+        :live(owner) => {
+          work.add(:read_descriptor)
+          end -= @length(owner)
+          @plain_pack(owner, edit work)
+        }
+      }
+    }
+  }
+
+  work
+}
+
+fn Space.plain_pack(edit self, slot: Slot, edit work: Work) {
+  size = @length(slot) + @design.trailer_bytes
+  @bottom -= size
+  if @bottom == @address(slot) { return }
+  @ram.copy_items(@address(slot), @bottom, size)
+  @set_descriptor(slot, @bottom, @length(slot))
+  work.add(:move_string)
+  work.add(:copy_byte, size)
+}
+
+// Puts strings of up to `longest` bytes in random slots, and then collects them both ways.
+fn check_against_plain(design: Design, descriptors: Size, joins: Size, longest: Size, seed: Int) {
+  var space = Space(design, descriptors, layout.max_ram_bytes - descriptors * 3)
+  var rng = random.new(seed), work = Work()
+  for _ in 0..joins {
+    slot = rng.below(descriptors)
+    space.release(slot, edit work)
+    _ = space.join_if_room(slot, :literal(rng.bytes(rng.below(longest + 1))))
+  }
+
+  var plain = copy space
+  expect space.collect() == plain.plain_collect()
+  expect space.bottom == plain.bottom and space.ram == plain.ram
+}
+
+test "the collectors leave the same RAM and count the same work as plain ones" (
+  design: Design,
+  last_slot: u8,
+  joins: u8,
+  longest: u8,
+  seed: Int,
+) {
+  check_against_plain(design, Int(last_slot) + 1, joins, longest, seed)
+}
+
+test "so they do on either side of a vector, a group, and sharing among cores" {
+  descriptors = each(1, 31, 32, 33, 63, 64, 65, 127, 128, 129, 383, 384, 385, 1000)
+  check_against_plain(each(Design.all), descriptors, 3 * descriptors, 60, descriptors)
 }
