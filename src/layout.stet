@@ -25,30 +25,29 @@ pub table Design | trailer_bytes: Size {
 // A position in the table of descriptors.
 pub type Slot = Int where 0 <= it < max_descriptors
 
-pub type Trailer = live(owner: Slot) | dead(length: u8)
+// Any address in RAM. A back-link holds that of a descriptor.
+pub type Address = Int where 0 <= it < max_ram_bytes
+
+pub type Trailer = live(owner: Address) | dead(length: u8)
 
 // Returns the trailer as the 16-bit word that's stored in RAM.
 pub fn Trailer.word(self) -> u16 {
   match self {
-    :live(owner) => u16(owner * descriptor_bytes)
+    :live(owner) => u16(owner)
     :dead(length) => u16(dead_marker * 256 + Int(length))
   }
 }
 
 pub fn Trailer.of_word(word: u16) -> Trailer {
-  if word / 256 == dead_marker {
-    :dead(u8(word % 256))
-  } else {
-    :live(Int(word) / descriptor_bytes)
-  }
+  if word / 256 == dead_marker { :dead(u8(word % 256)) } else { :live(Int(word)) }
 }
 
 // A trailer reads back as it was written, so no back-link can be mistaken for a dead marker.
 claim every trailer: Trailer { Trailer.of_word(trailer.word()) == trailer }
 
-expect Trailer.live(0x111).word() == 0x0333
+expect Trailer.live(0x333).word() == 0x0333
 expect Trailer.dead(5).word().le_bytes() == [5, 0xff]
-expect Trailer.of_word(0xfefd) == :live(max_descriptors - 1)
+expect Trailer.of_word(0xfefd) == :live((max_descriptors - 1) * descriptor_bytes)
 
 pub fn fits_in_ram(descriptors: Size, space_bytes: Size) -> Bool {
   descriptors * descriptor_bytes + space_bytes <= max_ram_bytes

@@ -6,6 +6,7 @@
 // makes all those searches first, side by side. Every one of them still reads every descriptor.
 part of space
 
+import hint
 import masks
 
 const lanes = 32                     // Searches in a vector.
@@ -19,15 +20,45 @@ const min_shared_searches = 512
 
 fn Space.collect_by_searching(edit self, edit work: Work) {
   next_down = search_below_each(@ram[..@descriptors * descriptor_bytes], u16(@ram.size))
-  var slot = next_down[@descriptors]
+  var slot = next_down[@descriptors], searches: Size = 1
   @bottom = @ram.size
-  loop {
-    work.add(:start_search)
-    work.add(:read_descriptor, @descriptors)
-    if slot == no_string { return }
-    @pack(Int(slot), edit work)
-    slot = next_down[slot]
+  while slot != no_string {
+    end = @address(slot) + @length(slot)
+    stretch = follow_searches(edit @ram, next_down, edit slot, end, @bottom - end)
+    @pack(stretch, edit work)
+    searches += stretch.strings
   }
+
+  work.add(:start_search, searches)
+  work.add(:read_descriptor, searches * @descriptors)
+}
+
+// Goes from each string to the one that its search found, as far as the first gap, and adds
+// `distance` to the address in each descriptor. It leaves `slot` at the string below the gap.
+fn follow_searches(
+  edit ram: [u8],
+  next_down: [u16],
+  edit slot: u16,
+  end: Size,
+  distance: Size,
+) -> Stretch {
+  require end + distance <= ram.size <= max_ram_bytes
+
+  hint.no_inline()
+
+  var start: Size = end, strings: Size = 0, owner = slot
+  while owner != no_string {
+    at = Int(owner) * descriptor_bytes
+    address = Int(ram.load_le16(at + 1))
+    if address + ram[at] != start { break }
+    ram.store_le16(at + 1, u16(address + distance))
+    start = address
+    strings += 1
+    owner = next_down[owner]
+  }
+
+  slot = owner
+  Stretch { start, end, strings }
 }
 
 // For each slot, returns the owner of the highest string below that slot's own, or `no_string`. The

@@ -2,7 +2,7 @@
 part audit, search, sweep
 
 import ./cycles { Work }
-import ./layout { Design, Slot, Trailer, descriptor_bytes, max_descriptors, max_string_bytes }
+import ./layout { Design, Slot, Trailer, descriptor_bytes, max_ram_bytes, max_string_bytes }
 
 pub type Space {
   pub readonly design: Design,
@@ -108,21 +108,24 @@ pub fn Space.collect(edit self) -> Work {
   work
 }
 
-// Moves a live string and its trailer up against the strings that this collection has already
-// packed. Both collectors go from the top down, so this only ever overwrites garbage.
-fn Space.pack(edit self, slot: Slot, edit work: Work) {
-  size = @length(slot) + @design.trailer_bytes
+// Live strings that touch each other. They all have the same distance to go, so a collector mends
+// their descriptors one by one, and then moves their bytes together.
+data Stretch { start: Size, end: Size, strings: Size }
+
+// Moves strings and their trailers up against those that this collection has already packed. Both
+// collectors go from the top down, so this only ever overwrites garbage.
+fn Space.pack(edit self, stretch: Stretch, edit work: Work) {
+  size = stretch.end - stretch.start
   @bottom -= size
-  if @bottom == @address(slot) { return }
-  @ram.copy_items(@address(slot), @bottom, size)
-  @set_descriptor(slot, @bottom, @length(slot))
-  work.add(:move_string)
+  if @bottom == stretch.start { return }
+  @ram.copy_items(stretch.start, @bottom, size)
+  work.add(:move_string, stretch.strings)
   work.add(:copy_byte, size)
 }
 
 fn Space.bind(edit self, slot: Slot, address: Size, length: Size, edit work: Work) {
   @set_descriptor(slot, address, length)
-  @write_trailer(slot, :live(slot), edit work)
+  @write_trailer(slot, :live(@descriptor_at(slot)), edit work)
 }
 
 fn Space.write_trailer(edit self, slot: Slot, trailer: Trailer, edit work: Work) {

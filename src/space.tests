@@ -204,8 +204,8 @@ fn Space.plain_collect(edit self) -> Work {
         :dead(length) => end -= length
         :live(owner) => {
           work.add(:read_descriptor)
-          end -= @length(owner)
-          @plain_pack(owner, edit work)
+          end -= @length(owner / 3)
+          @plain_pack(owner / 3, edit work)
         }
       }
     }
