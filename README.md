@@ -57,7 +57,7 @@ src/layout.stet has the memory map, src/cycles.stet the prices, and src/words.st
 dead marker. Recording a pause keeps the count, the total and the longest pause right. The
 collectors themselves aren't proved.
 
-**Checked on every run,** against the same session on plain lists: each line that either machine
+**Checked on every run,** against the teller's own record of her variables: each line that either machine
 prints, and each string that it holds when it finishes or runs out of space. At that point every
 back-link is checked too. A difference would be a panic.
 

@@ -1,4 +1,4 @@
-fn literal(text: Str) -> Part { :literal(copy text.bytes) }
+fn literal(text: Str) -> Part { :literal(text.bytes) }
 
 // A machine of three variables whose second string sits below a dead one, so that it has to move.
 fn with_garbage_on_top(design: Design, space_bytes: Size) -> Machine {
@@ -89,11 +89,18 @@ test "LET agrees with a model, and only runs out when the live strings leave no 
 ) {
   var machine = Machine(design, 4, room), values = List.filled(4, List<u8>())
   for assignment in program {
-    parts = assignment.terms.map(term => match term {
-      :run(byte, length) => Part.literal(List.filled(length, byte))
-      :word(bytes) => Part.literal(bytes)
-      :variable(variable) => Part.string(variable)
+    literals = assignment.terms.map(term => match term {
+      :run(byte, length) => List.filled(length, byte)
+      :word(bytes) => bytes
+      :variable(_) => List<u8>()
     })
+
+    var parts = List<Part>()
+    for at, term in assignment.terms {
+      parts.push(
+        if term is :variable(variable) { :string(variable) } else { :literal(literals[at]) }
+      )
+    }
 
     var expected: Error? = none, actual: Error? = none
     link_bytes = if design is :linked { 2 } else { 0 }

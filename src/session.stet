@@ -1,12 +1,12 @@
 // Runs the fortune teller on both machines, a statement at a time.
 //
-// It also runs her on plain lists, which need no collector. Every line that a machine prints is
-// compared with those, and so is every string that it holds when it stops. A difference could only
+// The teller keeps track of what each variable should hold. Every line that a machine prints is
+// compared with that, and so is every string that it holds when it stops. A difference could only
 // be a bug in this program, so it's a panic.
 import ./layout { Design, Slot }
 import ./machine { Machine }
 import ./space { Part }
-import ./teller { Cards, Statement, Teller }
+import ./teller { Cards, Expected, Statement, Teller }
 
 pub data Setup { cards: Cards, space_bytes: Size, visitors: Size, seed: Int }
 
@@ -38,82 +38,80 @@ pub fn run<E>(setup: Setup, watch: fn(Scene) fails E) -> Outcome fails E {
   var session = Session {
     searched: Run { machine: Machine(:searched, variables, setup.space_bytes) },
     linked: Run { machine: Machine(:linked, variables, setup.space_bytes) },
-    expected: List.filled(variables, List<u8>()),
   }
 
-  watch(session.play(:dealing, fortune_teller.deal()))
+  watch(session.play(:dealing, edit fortune_teller))
   for earlier_visitors in 0..setup.visitors {
     if session.is_stuck() { break }
-    watch(session.play(:reading(earlier_visitors + 1), fortune_teller.reading()))
+    watch(session.play(:reading(earlier_visitors + 1), edit fortune_teller))
   }
 
-  if session.searched.is_running() { session.searched.audit(session.expected) }
-  if session.linked.is_running() { session.linked.audit(session.expected) }
+  if session.searched.is_running() { session.searched.audit(fortune_teller.expected) }
+  if session.linked.is_running() { session.linked.audit(fortune_teller.expected) }
   Outcome { setup, searched: session.searched, linked: session.linked }
 }
 
-// `expected` is what each variable should hold, on any machine that's still running.
-type Session { searched: Run, linked: Run, expected: List<List<u8>> }
+type Session { searched: Run, linked: Run }
 
 fn Session.is_stuck(self) -> Bool { not @searched.is_running() and not @linked.is_running() }
 
-fn Session.play(edit self, stage: Stage, statements: [Statement]) -> Scene {
+fn Session.play(edit self, stage: Stage, edit fortune_teller: Teller) -> Scene {
   var scene = Scene { stage, events: [] }
-  for statement in statements {
-    if @is_stuck() { break }
-    match statement {
-      :let(variable, parts) => {
-        @searched.let(variable, parts, @expected, edit scene)
-        @linked.let(variable, parts, @expected, edit scene)
-        @expected[variable] = parts.flat_map(part => match part {
-          :literal(bytes) => bytes
-          :string(slot) => @expected[slot]
-        })
-      }
-      :print(variable) => {
-        line = @expected[variable].utf8() else panic("the teller's words are ASCII")
-        @searched.check_line(variable, line)
-        @linked.check_line(variable, line)
-        scene.events.push(:line(line))
-      }
+  match stage {
+    :dealing => fortune_teller.deal((statement, expected) => @step(statement, expected, edit scene))
+    :reading(_) => {
+      fortune_teller.reading((statement, expected) => @step(statement, expected, edit scene))
+      if @searched.is_running() { @searched.fortunes_told += 1 }
+      if @linked.is_running() { @linked.fortunes_told += 1 }
     }
-  }
-
-  if stage is :reading(_) {
-    if @searched.is_running() { @searched.fortunes_told += 1 }
-    if @linked.is_running() { @linked.fortunes_told += 1 }
   }
 
   scene
 }
 
+fn Session.step(edit self, statement: Statement, expected: Expected, edit scene: Scene) {
+  if @is_stuck() { return }
+
+  @searched.step_in_scene(statement, expected, edit scene)
+  @linked.step_in_scene(statement, expected, edit scene)
+  if statement is :print_line {
+    scene.events.push(:line(expected.line().utf8() else panic("the teller's words are ASCII")))
+  }
+}
+
 pub fn Run.is_running(self) -> Bool { @ran_out is none }
 
-// `before` is what the variables have to hold if the statement fails.
-fn Run.let(edit self, variable: Slot, parts: [Part], before: [List<u8>], edit scene: Scene) {
+fn Run.step_in_scene(edit self, statement: Statement, expected: Expected, edit scene: Scene) {
   if not @is_running() { return }
 
   cycles_before = @machine.pauses.total_cycles
-  @machine.let(variable, parts) catch e {
-    if e is :string_too_long { panic("the teller's lines are short") }
-    @ran_out = scene.stage
-    @audit(before)
-  }
-
+  @step(statement, expected, scene.stage)
   cycles = @machine.pauses.total_cycles - cycles_before
   if cycles > 0 { scene.events.push(:pause(@machine.space.design, cycles)) }
   if not @is_running() { scene.events.push(:out_of_space(@machine.space.design)) }
 }
 
-fn Run.check_line(self, variable: Slot, line: Str) {
-  if @is_running() and @machine.space.text(variable) != line.bytes {
-    panic("a machine told the wrong fortune")
+// `expected` is what the variables hold before the statement, and still have to if it fails.
+inline fn Run.step(edit self, statement: Statement, expected: Expected, stage: Stage) {
+  if not @is_running() { return }
+
+  match statement {
+    :let(variable, parts) => @machine.let(variable, parts) catch e {
+      if e is :string_too_long { panic("the teller's lines are short") }
+      @ran_out = stage
+      @audit(expected)
+    }
+    :print_line => if @machine.space.text(teller.line_variable) != expected.line() {
+      panic("a machine told the wrong fortune")
+    }
   }
 }
 
-fn Run.audit(self, expected: [List<u8>]) {
+fn Run.audit(self, expected: Expected) {
   if not @machine.space.is_sound() { panic("the string space is damaged") }
-  for variable, text in expected {
-    if @machine.space.text(variable) != text { panic("a live string has changed") }
+  for variable in 0..@machine.variables() {
+    if not expected.holds(variable, @machine.space.text(variable)) {
+      panic("a live string has changed")
+    }
   }
 }

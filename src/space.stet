@@ -12,7 +12,7 @@ pub type Space {
 }
 
 // Something that can be joined to a string: a literal in the program, or another string in RAM.
-pub type Part = literal(List<u8>) | string(Slot)
+pub type Part = literal([u8]) | string(Slot)
 
 // What the live strings take up. The spare bytes are the rest of the string space, free or garbage.
 pub data Usage { strings: Int, text_bytes: Int, link_bytes: Int, spare_bytes: Int }

@@ -2,7 +2,7 @@ import random
 
 fn Space.append(edit self, slot: Slot, text: Str) {
   var work = Work()
-  @join(slot, :literal(copy text.bytes), edit work)
+  @join(slot, :literal(text.bytes), edit work)
 }
 
 test "the old design packs strings with nothing between them" {
