@@ -20,11 +20,19 @@ const program = "freeze"
 
 fn print_scene(scene: Scene) { Console.print("{report.transcript(scene)}\n") }
 
+fn run_with_transcript(setup: Setup) -> Outcome {
+  session.run(setup, scene => {
+    print_scene(scene)
+    :more
+  })
+}
+
 // Prints the first prophecy that the old machine froze in, or failing that, the last scene.
 fn run_with_sample(setup: Setup) -> Outcome {
   var sample: Scene? = none
   outcome = session.run(setup, scene => {
-    if sample is not some(kept) or not report.freezes_mid_prophecy(kept) { sample = scene }
+    sample = scene
+    if report.freezes_mid_prophecy(scene) { :no_more } else { :more }
   })
 
   if sample is some(scene) { print_scene(scene) }
@@ -47,12 +55,7 @@ fn main() -> u8 {
   }
 
   Console.print("{report.heading(setup)}\n")
-  outcome = if options.transcript {
-    session.run(setup, print_scene)
-  } else {
-    run_with_sample(setup)
-  }
-
+  outcome = if options.transcript { run_with_transcript(setup) } else { run_with_sample(setup) }
   Console.print(report.summary(outcome))
   if outcome.searched.is_running() and outcome.linked.is_running() { 0 } else { 1 }
 }

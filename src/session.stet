@@ -1,8 +1,9 @@
-// Runs the fortune teller on both machines, a statement at a time.
+// Runs the fortune teller on both machines.
 //
 // The teller keeps track of what each variable should hold. Every line that a machine prints is
 // compared with that, and so is every string that it holds when it stops. A difference could only
 // be a bug in this program, so it's a panic.
+import parallel
 import ./layout { Design, Slot }
 import ./machine { Machine }
 import ./space { Part }
@@ -31,8 +32,12 @@ pub fn descriptor_bytes_for(cards: Cards) -> Size {
   machine.descriptors_for(teller.variables_for(cards)) * layout.descriptor_bytes
 }
 
-// Passes each scene to `watch` as it ends, and stops early if both machines run out of space.
-pub fn run<E>(setup: Setup, watch: fn(Scene) fails E) -> Outcome fails E {
+// What a watcher wants after a scene.
+pub type Interest = more | no_more
+
+// Passes each scene to `watch` as it ends, until that has seen enough, and then plays the rest
+// unwatched. It stops early if both machines run out of space.
+pub fn run<E>(setup: Setup, watch: fn(Scene) -> Interest fails E) -> Outcome fails E {
   variables = teller.variables_for(setup.cards)
   var fortune_teller = Teller(setup.cards, setup.seed)
   var session = Session {
@@ -40,15 +45,20 @@ pub fn run<E>(setup: Setup, watch: fn(Scene) fails E) -> Outcome fails E {
     linked: Run { machine: Machine(:linked, variables, setup.space_bytes) },
   }
 
-  watch(session.play(:dealing, edit fortune_teller))
-  for earlier_visitors in 0..setup.visitors {
-    if session.is_stuck() { break }
-    watch(session.play(:reading(earlier_visitors + 1), edit fortune_teller))
+  var interest = watch(session.play(:dealing, edit fortune_teller)), visitors: Size = 0
+  while interest is :more and visitors < setup.visitors and not session.is_stuck() {
+    visitors += 1
+    interest = watch(session.play(:reading(visitors), edit fortune_teller))
   }
 
-  if session.searched.is_running() { session.searched.audit(fortune_teller.expected) }
-  if session.linked.is_running() { session.linked.audit(fortune_teller.expected) }
-  Outcome { setup, searched: session.searched, linked: session.linked }
+  // With no scenes to share, neither machine has to wait for the other.
+  Session { searched, linked } = take session
+  (searched_run, linked_run) = parallel.both_complete(
+    () => searched.finish(fortune_teller, setup.visitors),
+    () => linked.finish(fortune_teller, setup.visitors),
+  )
+
+  Outcome { setup, searched: searched_run, linked: linked_run }
 }
 
 type Session { searched: Run, linked: Run }
@@ -80,6 +90,18 @@ fn Session.step(edit self, statement: Statement, expected: Expected, edit scene:
 }
 
 pub fn Run.is_running(self) -> Bool { @ran_out is none }
+
+// Tells the remaining fortunes on this machine alone, and checks the strings that it ends with.
+fn Run.finish(take self, take fortune_teller: Teller, visitors: Size) -> Run {
+  while @is_running() and @fortunes_told < visitors {
+    stage = Stage.reading(@fortunes_told + 1)
+    fortune_teller.reading((statement, expected) => @step(statement, expected, stage))
+    if @is_running() { @fortunes_told += 1 }
+  }
+
+  if @is_running() { @audit(fortune_teller.expected) }
+  self
+}
 
 fn Run.step_in_scene(edit self, statement: Statement, expected: Expected, edit scene: Scene) {
   if not @is_running() { return }

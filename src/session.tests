@@ -1,6 +1,10 @@
-fn scenes_of(setup: Setup) -> (List<Scene>, Outcome) {
+fn scenes_of(setup: Setup, most_scenes: Int = Int.max_value()) -> (List<Scene>, Outcome) {
   var scenes = List<Scene>()
-  outcome = run(setup, scene => scenes.push(scene))
+  outcome = run(setup, scene => {
+    scenes.push(scene)
+    if scenes.size < most_scenes { :more } else { :no_more }
+  })
+
   (scenes, outcome)
 }
 
@@ -37,6 +41,28 @@ test "less room may cut a session short, but never changes what's said" (
 
   // Links can only cost room.
   expect outcome.linked.fortunes_told <= outcome.searched.fortunes_told
+}
+
+type FewScenes = Int where 1 <= it <= 5
+
+test "the machines end the same way, whenever the watcher leaves" (
+  cards: FewCards,
+  space_bytes: Room,
+  seed: Int,
+  most_scenes: FewScenes,
+) {
+  setup = Setup { cards, space_bytes, visitors: 4, seed }
+  (all_scenes, watched) = scenes_of(setup)
+  (scenes, outcome) = scenes_of(setup, most_scenes)
+  expect outcome == watched and scenes == all_scenes.first_items(most_scenes)
+}
+
+test "a machine that runs out unwatched stops at the same visitor, and the other goes on" {
+  setup = Setup { cards: 12, space_bytes: 290, visitors: 40, seed: 1 }
+  (_, outcome) = scenes_of(setup, 1)
+  expect outcome.linked.ran_out is some(:reading(visitor)) and visitor > 1
+  expect outcome.searched.fortunes_told > outcome.linked.fortunes_told
+  expect outcome == scenes_of(setup).1
 }
 
 test "with enough room both machines finish, and every pause is in some scene" {
