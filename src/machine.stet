@@ -1,4 +1,5 @@
 // One Sibyl-79: its string variables, its LET statement, and a record of where its time went.
+import hint
 import ./cycles { Work }
 import ./layout { Design, Slot, max_string_bytes }
 import ./space { Part, Space }
@@ -34,8 +35,16 @@ pub fn Machine.variables(self) -> Size { @space.descriptors - 1 }
 // the collectors treat like any other. The variable isn't touched until nothing more can fail.
 pub fn Machine.let(edit self, variable: Slot, parts: [Part]) {
   require variable < @variables()
+
+  if not @space.try_short_let(variable, parts, edit @other_work) {
+    @let_join_by_join(variable, parts)
+  }
+}
+
+fn Machine.let_join_by_join(edit self, variable: Slot, parts: [Part]) {
   require parts.all(part => part is not :string(slot) or slot < @variables())
 
+  hint.no_inline()
   for part in parts {
     @join_to_scratch(part) catch e {
       @space.release(@scratch(), edit @other_work)

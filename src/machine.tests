@@ -1,4 +1,6 @@
-fn literal(text: Str) -> Part { :literal(text.bytes) }
+import random
+
+fn literal(text: Str) -> Part { Part.of(text.bytes) }
 
 // A machine of three variables whose second string sits below a dead one, so that it has to move.
 fn with_garbage_on_top(design: Design, space_bytes: Size) -> Machine {
@@ -33,7 +35,7 @@ test "running out of space halfway through a join leaves the variables as they w
 test "a string can have 255 bytes and no more" {
   var machine = Machine(each(Design.all), 2, 600)
   longest = List.filled(255, u8(0xff))
-  for _ in 0..3 { machine.let(0, [:literal(longest)]) }
+  for _ in 0..3 { machine.let(0, [Part.of(longest)]) }
   expect machine.pauses.count == 1
   expect machine.let(0, [:string(0), literal("!")]) fails :string_too_long
   expect machine.space.text(0) == longest and machine.space.is_sound()
@@ -68,7 +70,7 @@ fn model_value(values: [List<u8>], parts: [Part], link_bytes: Int, room: Int) ->
   var value = List<u8>()
   for part in parts {
     joined = value + match part {
-      :literal(bytes) => bytes
+      :literal(listing, length) => listing.last_items(length)
       :string(variable) => values[variable]
     }
 
@@ -98,7 +100,7 @@ test "LET agrees with a model, and only runs out when the live strings leave no 
     var parts = List<Part>()
     for at, term in assignment.terms {
       parts.push(
-        if term is :variable(variable) { :string(variable) } else { :literal(literals[at]) }
+        if term is :variable(variable) { :string(variable) } else { Part.of(literals[at]) }
       )
     }
 
@@ -114,6 +116,52 @@ test "LET agrees with a model, and only runs out when the live strings leave no 
     expect actual == expected and machine.space.is_sound()
     for variable, value in values { expect machine.space.text(variable) == value }
   }
+}
+
+// Runs random statements whose strings are around the size that a short LET can take, on one
+// machine as usual and on another a join at a time.
+fn check_short_lets(design: Design, room: Size, statements: Size, seed: Int) {
+  var machine = Machine(design, 4, room), plain = Machine(design, 4, room), rng = random.new(seed)
+  listing = rng.bytes(200)
+  for _ in 0..statements {
+    var parts = List<Part>()
+    for _ in 0..rng.below(4) {
+      literal_part = Part.literal(
+        listing[..rng.between(62, 200)],
+        rng.below(if rng.chance(0.2) { 63 } else { 12 }),
+      )
+      parts.push(if rng.chance(0.3) { :string(rng.below(4)) } else { literal_part })
+    }
+
+    target = rng.below(4)
+    var expected: Error? = none, actual: Error? = none
+    plain.let_join_by_join(target, parts) catch e { expected = e }
+    machine.let(target, parts) catch e { actual = e }
+    expect actual == expected and machine.space.is_sound()
+    expect machine.other_work == plain.other_work and machine.pauses == plain.pauses
+    expect machine.space.free_bytes() == plain.space.free_bytes()
+    for slot in 0..=4 { expect machine.space.text(slot) == plain.space.text(slot) }
+  }
+}
+
+test "a short LET does what its joins would, and costs the same" (
+  design: Design,
+  room: Room,
+  seed: Int,
+) {
+  check_short_lets(design, room, 20, seed)
+}
+
+test "so it does through many collections" {
+  check_short_lets(each(Design.all), each(200, 600), 500, 1979)
+}
+
+test "a LET is short if its result has up to 64 bytes" {
+  var machine = Machine(each(Design.all), 1, 1000), work = Work()
+  listing = List.filled(100, u8('A'))
+  expect machine.space.try_short_let(0, [:literal(listing, 60), :literal(listing, 4)], edit work)
+  expect not machine.space.try_short_let(0, [:string(0), :literal(listing, 1)], edit work)
+  expect machine.space.text(0) == listing[..64] and machine.space.is_sound()
 }
 
 test "a descriptor in the last page of RAM keeps its string through collections" {

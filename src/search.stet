@@ -20,6 +20,10 @@ const min_shared_searches = 512
 
 fn Space.collect_by_searching(edit self, edit work: Work) {
   next_down = search_below_each(@ram[..@descriptors * descriptor_bytes], u16(@ram.size))
+
+  // Other cores wrote most of this, and it's about to be read in no order.
+  for at in 0..next_down.size by lanes { next_down.prefetch(at) }
+
   var slot = next_down[@descriptors], searches: Size = 1
   @bottom = @ram.size
   while slot != no_string {

@@ -1,5 +1,5 @@
 // The descriptors and strings in one machine's RAM. layout.stet has the map.
-part audit, search, sweep
+part audit, search, short_let, sweep
 
 import ./cycles { Work }
 import ./layout { Design, Slot, Trailer, descriptor_bytes, max_ram_bytes, max_string_bytes }
@@ -12,7 +12,10 @@ pub type Space {
 }
 
 // Something that can be joined to a string: a literal in the program, or another string in RAM.
-pub type Part = literal([u8]) | string(Slot)
+// A literal is the last `length` bytes of `listing`, which may have more of the program before it.
+pub type Part = literal(listing: [u8], length: Size) | string(Slot)
+
+pub fn Part.of(bytes: [u8]) -> Part { :literal(bytes, bytes.size) }
 
 // What the live strings take up. The spare bytes are the rest of the string space, free or garbage.
 pub data Usage { strings: Int, text_bytes: Int, link_bytes: Int, spare_bytes: Int }
@@ -29,7 +32,7 @@ pub fn Space.text(self, slot: Slot) -> [u8] { @ram[@address(slot)..][..@length(s
 
 pub fn Space.bytes_of(self, part: Part) -> [u8] {
   match part {
-    :literal(bytes) => bytes
+    :literal(listing, length) => listing[listing.size - length..]
     :string(slot) => @text(slot)
   }
 }
@@ -65,7 +68,8 @@ pub fn Space.join(edit self, slot: Slot, part: Part, edit work: Work) {
   address = @bottom - @design.trailer_bytes - length
   @ram.copy_items(@address(slot), address, left)
   match part {
-    :literal(bytes) => @ram[address + left..address + length].copy_from(bytes)
+    :literal(listing, size) =>
+      @ram[address + left..address + length].copy_from(listing[listing.size - size..])
     :string(source) => @ram.copy_items(@address(source), address + left, @length(source))
   }
 

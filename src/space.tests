@@ -2,7 +2,7 @@ import random
 
 fn Space.append(edit self, slot: Slot, text: Str) {
   var work = Work()
-  @join(slot, :literal(text.bytes), edit work)
+  @join(slot, Part.of(text.bytes), edit work)
 }
 
 test "the old design packs strings with nothing between them" {
@@ -159,7 +159,7 @@ test "strings agree with plain lists, and links stay sound" (
     match action {
       :add_bytes(slot, decoys) => {
         bytes = decoys.map(decoy => decoy.byte)
-        if space.join_if_room(slot, :literal(bytes)) { model[slot] += bytes }
+        if space.join_if_room(slot, Part.of(bytes)) { model[slot] += bytes }
       }
       :add_string(slot, source) => if space.join_if_room(slot, :string(source)) {
         model[slot] = model[slot] + model[source]
@@ -231,7 +231,7 @@ fn check_against_plain(design: Design, descriptors: Size, joins: Size, longest: 
   for _ in 0..joins {
     slot = rng.below(descriptors)
     space.release(slot, edit work)
-    _ = space.join_if_room(slot, :literal(rng.bytes(rng.below(longest + 1))))
+    _ = space.join_if_room(slot, Part.of(rng.bytes(rng.below(longest + 1))))
   }
 
   var plain = copy space

@@ -36,6 +36,7 @@ fn follow_links(edit ram: [u8], end: Size, lowest: Size, distance: Size) -> Stre
   while start > lowest {
     invariant start + strings <= end
 
+    ram.prefetch(start - 256)  // Processors fetch ahead less well going down than going up.
     :live(owner) = Trailer.of_word(ram.load_le16(start - trailer_bytes)) else break
     address = Int(ram.load_le16(owner + 1))
     if address + ram[owner] + trailer_bytes != start {

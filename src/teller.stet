@@ -127,4 +127,4 @@ fn Teller.name_card(edit self, position: Size, run: fn(Statement, Expected)) {
   @expected.deck[position] = card
 }
 
-fn part_for(literal: Literal) -> Part { :literal(literal.bytes()) }
+fn part_for(literal: Literal) -> Part { :literal(listing.text[..literal.end()], literal.length) }

@@ -55,7 +55,7 @@ fn plain_literal(text: Str) -> PlainPart { :literal(copy text.bytes) }
 fn plain(statement: Statement) -> PlainStatement {
   :let(variable, parts) = statement else return :print(line_variable)
   :let(variable, parts.map(part => match part {
-    :literal(bytes) => PlainPart.literal(copy bytes)
+    :literal(text, length) => PlainPart.literal(copy text.last_items(length))
     :string(slot) => PlainPart.string(slot)
   }))
 }
