@@ -7,30 +7,52 @@ part of space
 pub fn Space.is_sound(self) -> Bool {
   if not @descriptors * 3 <= @bottom <= @ram.size <= 0xff00 { return false }
 
-  var owners = Map<Int, Int>()  // From each live string's end to the address of its descriptor.
+  var strings = 0
   for at in 0..@descriptors * 3 by 3 {
-    length = Int(@ram[at])
-    address = Int(@ram[at + 1]) + 256 * Int(@ram[at + 2])
-    if (length == 0) != (address == 0) or owners.has(address + length) { return false }
-    if length > 0 { owners[address + length] = at }
+    length = @ram[at]
+    address = @word_at(at + 1)
+    if (length == 0) != (address == 0) { return false }
+    if length == 0 { continue }
+    if address < @bottom or address + length > @ram.size { return false }
+    strings += 1
   }
 
-  // A walk from the top has to meet every live string, and end exactly at the bottom.
-  is_linked = @design is :linked
-  var end: Int = @ram.size
+  if @design is :linked { @sound_links() == strings } else { not @has_overlap() }
+}
+
+// Walks down from the top, which has to end exactly at the bottom, and counts the live strings that
+// it meets. Returns none if a trailer is neither a dead marker nor a link to its string's owner.
+fn Space.sound_links(self) -> Int? {
+  var end: Int = @ram.size, links = 0
   while end > @bottom {
-    if is_linked { end -= 2 }
-    if end <= @bottom { return false }
-    if owners.swap_remove(end) is some(at) {
-      if is_linked and Int(@ram[end]) + 256 * Int(@ram[end + 1]) != at { return false }
-      end -= @ram[at]
-    } else if is_linked {
-      if @ram[end + 1] != 0xff { return false }
+    end -= 2
+    if end <= @bottom { return none }
+    if @ram[end + 1] == 0xff {
       end -= @ram[end]
     } else {
-      end -= 1
+      at = @word_at(end)
+      if at % 3 != 0 or at >= @descriptors * 3 { return none }
+      if @word_at(at + 1) + @ram[at] != end { return none }
+      end -= @ram[at]
+      links += 1
     }
   }
 
-  end == @bottom and owners.is_empty()
+  if end == @bottom { links } else { none }
 }
+
+fn Space.has_overlap(self) -> Bool {
+  var owned = List.filled(@ram.size.ceil_div(8), u8(0))  // A bit for each byte of RAM.
+  for at in 0..@descriptors * 3 by 3 {
+    start = @word_at(at + 1)
+    for address in start..start + @ram[at] {
+      bit = u8(1) << (address % 8)
+      if (owned[address / 8] & bit) != 0 { return true }
+      owned[address / 8] |= bit
+    }
+  }
+
+  false
+}
+
+fn Space.word_at(self, at: Size) -> Int { Int(@ram[at]) + 256 * Int(@ram[at + 1]) }

@@ -49,9 +49,12 @@ pub fn Space.has_room(self, length: Size) -> Bool {
 }
 
 pub fn Space.usage(self) -> Usage {
-  lengths = List.filled_by(@descriptors, slot => @length(slot))
-  strings = lengths.count(length => length > 0)
-  text_bytes = lengths.sum()
+  var strings = 0, text_bytes = 0
+  for slot in 0..@descriptors {
+    if @length(slot) > 0 { strings += 1 }
+    text_bytes += @length(slot)
+  }
+
   link_bytes = strings * @design.trailer_bytes
   space_bytes = @ram.size - @descriptors * descriptor_bytes
   Usage { strings, text_bytes, link_bytes, spare_bytes: space_bytes - text_bytes - link_bytes }

@@ -124,6 +124,57 @@ test "the audit notices strings that overlap" {
   expect not space.is_sound()
 }
 
+// The audit written plainly, with a map.
+fn Space.plain_is_sound(self) -> Bool {
+  if not @descriptors * 3 <= @bottom <= @ram.size <= 0xff00 { return false }
+
+  var owners = Map<Int, Int>()  // From each live string's end to the address of its descriptor.
+  for at in 0..@descriptors * 3 by 3 {
+    length = Int(@ram[at])
+    address = Int(@ram[at + 1]) + 256 * Int(@ram[at + 2])
+    if (length == 0) != (address == 0) or owners.has(address + length) { return false }
+    if length > 0 { owners[address + length] = at }
+  }
+
+  // A walk from the top has to meet every live string, and end exactly at the bottom.
+  is_linked = @design is :linked
+  var end: Int = @ram.size
+  while end > @bottom {
+    if is_linked { end -= 2 }
+    if end <= @bottom { return false }
+    if owners.swap_remove(end) is some(at) {
+      if is_linked and Int(@ram[end]) + 256 * Int(@ram[end + 1]) != at { return false }
+      end -= @ram[at]
+    } else if is_linked {
+      if @ram[end + 1] != 0xff { return false }
+      end -= @ram[end]
+    } else {
+      end -= 1
+    }
+  }
+
+  end == @bottom and owners.is_empty()
+}
+
+test "the audit agrees with a plain one, whatever one byte is changed to" {
+  space = littered(each(Design.all))
+  for at in 0..space.ram.size {
+    var damaged = copy space
+    for byte in 0..256 {
+      damaged.ram[at] = u8(byte)
+      expect damaged.is_sound() == damaged.plain_is_sound()
+    }
+  }
+}
+
+test "so it does after several changes" (design: Design, changes: List<(u8, u8)>) {
+  var space = littered(design)
+  for (at, byte) in changes {
+    space.ram[at % space.ram.size] = byte % 48
+    expect space.is_sound() == space.plain_is_sound()
+  }
+}
+
 type FewSlots = Int where 0 <= it < 4
 type FewBytes = Int where 0 <= it <= 60
 
