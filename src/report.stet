@@ -108,7 +108,8 @@ fn the_cure(linked: Machine) -> Text {
 
 // The session has checked all that this says, or it would have panicked.
 fn verdict(outcome: Outcome) -> Text {
-  var lines = [outcome.searched, outcome.linked].filter_map(run => out_of_space(run))
+  var lines =
+    [out_of_space(outcome.searched), out_of_space(outcome.linked)].filter_map(line => line)
   shared = min(outcome.searched.fortunes_told, outcome.linked.fortunes_told)
   if shared > 0 {
     lines.push("Both machines told the same {counted(shared, "fortune")}.")

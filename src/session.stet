@@ -52,13 +52,13 @@ pub fn run<E>(setup: Setup, watch: fn(Scene) -> Interest fails E) -> Outcome fai
   }
 
   // With no scenes to share, neither machine has to wait for the other.
-  Session { searched, linked } = take session
-  (searched_run, linked_run) = parallel.both_complete(
-    () => searched.finish(fortune_teller, setup.visitors),
-    () => linked.finish(fortune_teller, setup.visitors),
+  var searched = take session.searched, linked = take session.linked, twin = copy fortune_teller
+  _ = parallel.both_complete(
+    () => searched.finish(edit fortune_teller, setup.visitors),
+    () => linked.finish(edit twin, setup.visitors),
   )
 
-  Outcome { setup, searched: searched_run, linked: linked_run }
+  Outcome { setup, searched, linked }
 }
 
 type Session { searched: Run, linked: Run }
@@ -92,7 +92,7 @@ fn Session.step(edit self, statement: Statement, expected: Expected, edit scene:
 pub fn Run.is_running(self) -> Bool { @ran_out is none }
 
 // Tells the remaining fortunes on this machine alone, and checks the strings that it ends with.
-fn Run.finish(take self, take fortune_teller: Teller, visitors: Size) -> Run {
+fn Run.finish(edit self, edit fortune_teller: Teller, visitors: Size) {
   while @is_running() and @fortunes_told < visitors {
     stage = Stage.reading(@fortunes_told + 1)
     fortune_teller.reading((statement, expected) => @step(statement, expected, stage))
@@ -100,7 +100,6 @@ fn Run.finish(take self, take fortune_teller: Teller, visitors: Size) -> Run {
   }
 
   if @is_running() { @audit(fortune_teller.expected) }
-  self
 }
 
 fn Run.step_in_scene(edit self, statement: Statement, expected: Expected, edit scene: Scene) {
