@@ -51,12 +51,19 @@ pub fn run<E>(setup: Setup, watch: fn(Scene) -> Interest fails E) -> Outcome fai
     interest = watch(session.play(:reading(visitors), edit fortune_teller))
   }
 
-  // With no scenes to share, neither machine has to wait for the other.
-  var searched = take session.searched, linked = take session.linked, twin = copy fortune_teller
-  _ = parallel.both_complete(
-    () => searched.finish(edit fortune_teller, setup.visitors),
-    () => linked.finish(edit twin, setup.visitors),
-  )
+  var searched = take session.searched, linked = take session.linked
+  if visitors < setup.visitors and linked.is_running() {
+    // With no scenes to share, neither machine has to wait for the other.
+    var twin = copy fortune_teller
+    _ = parallel.both_complete(
+      () => searched.finish(edit fortune_teller, setup.visitors),
+      () => linked.finish(edit twin, setup.visitors),
+    )
+  } else {
+    // The linked machine has no fortunes left to tell, so a second thread isn't worth starting.
+    linked.finish(edit fortune_teller, setup.visitors)
+    searched.finish(edit fortune_teller, setup.visitors)
+  }
 
   Outcome { setup, searched, linked }
 }
