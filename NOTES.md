@@ -7,6 +7,10 @@
 - "The same session runs on both" doesn't say who pays for the links. Here both machines get the
   same string space and the links come out of it, so the new machine collects more often and runs
   out sooner.
+- "The old collector searches every string descriptor" might bind only the imaginary machine. Here
+  it binds this program too (rule 6), though a collection's searches may run in any order. They are
+  most of the real running time. Sorting the descriptors and only charging for the searches would
+  print the same report sooner.
 
 ## Rules that must always hold
 1. A collection never changes a live string, even one that's halfway through being joined.
@@ -28,6 +32,7 @@
 - Pauses while the cards are being named count in the report. In a transcript, the collections of
   one statement are shown as one pause.
 - Only string work costs cycles. Printing and picking random numbers are free.
-- The same options always print the same report. Times and averages are rounded down.
+- The same options always print the same report, on any number of cores. Times and averages are
+  rounded down.
 - Without `--transcript`, the report shows the first prophecy that the old machine froze in, or the
   last scene if it froze in none.

@@ -38,7 +38,8 @@ Other things to try:
     tmp/freeze --seed 7                       # other fortunes
 
 It exits with 1 if a machine ran out of string space, and with 2 for a bad option. On a real
-computer the default run takes about 0.02 s, and one with RAM full to the brim about 3 s.
+computer with four cores and AVX-512, the default run takes about 3 ms. A long one with nearly all
+of RAM in use (`--cards 4000 --space 53000 --visitors 20000`) takes about 0.12 s and 1.5 MB.
 
 ## How it works
 A string variable is a descriptor of three bytes: a length and an address. Strings pile up from the
@@ -50,6 +51,9 @@ back against the top.
 - **Back-links** (src/sweep.stet) follow each string with two bytes: the address of its descriptor,
   or its length and a dead marker. One sweep from the top packs everything.
 
+Those reads all really happen. To get through them, the real computer makes a collection's searches
+side by side, in vector lanes and on every core, and runs the two machines at the same time.
+
 src/layout.stet has the memory map, src/cycles.stet the prices, and src/words.stet the prophecies.
 
 ## How far to trust it
@@ -57,15 +61,16 @@ src/layout.stet has the memory map, src/cycles.stet the prices, and src/words.st
 dead marker. Recording a pause keeps the count, the total and the longest pause right. The
 collectors themselves aren't proved.
 
-**Checked on every run,** against the teller's own record of her variables: each line that either machine
-prints, and each string that it holds when it finishes or runs out of space. At that point every
-back-link is checked too. A difference would be a panic.
+**Checked on every run,** against the teller's own record of her variables: each line that either
+machine prints, and each string that it holds when it finishes or runs out of space. At that point
+every back-link is checked too. A difference would be a panic.
 
 **Tested,** on generated programs against simple models:
 - A collection changes no live string, even in the middle of a join, and frees all the garbage.
 - After every step, each live back-link leads to the descriptor that owns it.
 - A machine runs out only when its live strings leave no room, and then no variable has changed.
 - Less room may cut a session short, but never changes a fortune.
+- The tuned collectors, LET, teller and audit agree with plain versions of them, cycles included.
 
-The collectors' cycle counts are tested against formulas worked out by hand, and test/full_size.sh
-runs the built program with all of RAM in use.
+The collectors' cycle counts are tested against formulas worked out by hand. The scripts in test/
+run the built program with all of RAM in use, and on one, two and four cores.

@@ -25,7 +25,7 @@ pub table Design | trailer_bytes: Size {
 // A position in the table of descriptors.
 pub type Slot = Int where 0 <= it < max_descriptors
 
-// Any address in RAM. A back-link holds that of a descriptor.
+// An address in RAM. A back-link holds its descriptor's.
 pub type Address = Int where 0 <= it < max_ram_bytes
 
 pub type Trailer = live(owner: Address) | dead(length: u8)
