@@ -1,5 +1,4 @@
 // One Sibyl-79: its string variables, its LET statement, and a record of where its time went.
-import hint
 import ./cycles { Work }
 import ./layout { Design, Slot, max_string_bytes }
 import ./space { Part, Space }
@@ -44,7 +43,6 @@ pub fn Machine.let(edit self, variable: Slot, parts: [Part]) {
 fn Machine.let_join_by_join(edit self, variable: Slot, parts: [Part]) {
   require parts.all(part => part is not :string(slot) or slot < @variables())
 
-  hint.no_inline()
   for part in parts {
     @join_to_scratch(part) catch e {
       @space.release(@scratch(), edit @other_work)

@@ -6,7 +6,6 @@
 // makes all those searches first, side by side. Every one of them still reads every descriptor.
 part of space
 
-import hint
 import masks
 
 const lanes = 32                     // Searches in a vector.
@@ -47,8 +46,6 @@ fn follow_searches(
   distance: Size,
 ) -> Stretch {
   require end + distance <= ram.size <= max_ram_bytes
-
-  hint.no_inline()
 
   var start: Size = end, strings: Size = 0, owner = slot
   while owner != no_string {
@@ -96,8 +93,8 @@ simd fn read_addresses(table: [u8], edit addresses: [u16]) {
   }
 }
 
-// Replaces each limit with the owner of the highest string below it. Nearly all of the real running
-// time is spent here. Each lane is one search, and at each step lane k reads `addresses[step + k]`,
+// Replaces each limit with the owner of the highest string below it. Most of the real running time
+// is spent here. Each lane is one search, and at each step lane k reads `addresses[step + k]`,
 // so the table slides past all of the lanes with no shuffling.
 simd fn search_group(addresses: [u16], edit searches: [u16]) {
   require searches.size == group_searches, lanes + block_steps <= addresses.size <= 1 << 15

@@ -4,9 +4,8 @@
 // compared with that, and so is every string that it holds when it stops. A difference could only
 // be a bug in this program, so it's a panic.
 import parallel
-import ./layout { Design, Slot }
+import ./layout { Design }
 import ./machine { Machine }
-import ./space { Part }
 import ./teller { Cards, Expected, Statement, Teller }
 
 pub data Setup { cards: Cards, space_bytes: Size, visitors: Size, seed: Int }

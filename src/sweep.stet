@@ -30,8 +30,6 @@ fn Space.collect_by_sweeping(edit self, edit work: Work) {
 fn follow_links(edit ram: [u8], end: Size, lowest: Size, distance: Size) -> Stretch {
   require lowest >= descriptor_bytes, end + distance <= ram.size <= max_ram_bytes
 
-  hint.no_inline()
-
   var start: Size = end, strings: Size = 0
   while start > lowest {
     invariant start + strings <= end
