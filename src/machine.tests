@@ -2,6 +2,11 @@ import random
 
 fn literal(text: Str) -> Part { Part.of(text.bytes) }
 
+// For the tests of a session's checks, which need a machine that has gone wrong.
+pub fn misdirect_link(edit machine: Machine, variable: Slot) {
+  space.misdirect_link(edit machine.space, variable)
+}
+
 // A machine of three variables whose second string sits below a dead one, so that it has to move.
 fn with_garbage_on_top(design: Design, space_bytes: Size) -> Machine {
   var machine = Machine(design, 3, space_bytes)

@@ -23,6 +23,7 @@ pub type Run {
   pub readonly fortunes_told: Size = 0,
   pub readonly ran_out: Stage? = none,
 }
+  claim @ran_out is none or @machine.space.is_sound()
 
 pub data Outcome { setup: Setup, searched: Run, linked: Run }
 
@@ -37,6 +38,11 @@ pub type Interest = more | no_more
 // Passes each scene to `watch` as it ends, until that has seen enough, and then plays the rest
 // unwatched. It stops early if both machines run out of space.
 pub fn run<E>(setup: Setup, watch: fn(Scene) -> Interest fails E) -> Outcome fails E {
+  // Neither machine is reported without its audit, which is the only way to know this.
+  claim if succeeds {
+    result.searched.machine.space.is_sound() and result.linked.machine.space.is_sound()
+  }
+
   variables = teller.variables_for(setup.cards)
   var fortune_teller = Teller(setup.cards, setup.seed)
   var session = Session {
@@ -99,6 +105,9 @@ pub fn Run.is_running(self) -> Bool { @ran_out is none }
 
 // Tells the remaining fortunes on this machine alone, and checks the strings that it ends with.
 fn Run.finish(edit self, edit fortune_teller: Teller, visitors: Size) {
+  claim @machine.space.is_sound()
+  claim if @is_running() { @holds(fortune_teller.expected) }
+
   while @is_running() and @fortunes_told < visitors {
     stage = Stage.reading(@fortunes_told + 1)
     fortune_teller.reading((statement, expected) => @step(statement, expected, stage))
@@ -120,13 +129,18 @@ fn Run.step_in_scene(edit self, statement: Statement, expected: Expected, edit s
 
 // `expected` is what the variables hold before the statement, and still have to if it fails.
 inline fn Run.step(edit self, statement: Statement, expected: Expected, stage: Stage) {
+  claim if (old self).is_running() and not @is_running() { @holds(expected) }
+  claim if @is_running() and statement is :print_line {
+    @machine.space.text(teller.line_variable) == expected.line()
+  }
+
   if not @is_running() { return }
 
   match statement {
     :let(variable, parts) => @machine.let(variable, parts) catch e {
       if e is :string_too_long { panic("the teller's lines are short") }
-      @ran_out = stage
       @audit(expected)
+      @ran_out = stage
     }
     :print_line => if @machine.space.text(teller.line_variable) != expected.line() {
       panic("a machine told the wrong fortune")
@@ -135,10 +149,16 @@ inline fn Run.step(edit self, statement: Statement, expected: Expected, stage: S
 }
 
 fn Run.audit(self, expected: Expected) {
+  claim @machine.space.is_sound() and @holds(expected)
+
   if not @machine.space.is_sound() { panic("the string space is damaged") }
+  if not @holds(expected) { panic("a live string has changed") }
+}
+
+fn Run.holds(self, expected: Expected) -> Bool {
   for variable in 0..@machine.variables() {
-    if not expected.holds(variable, @machine.space.text(variable)) {
-      panic("a live string has changed")
-    }
+    if not expected.holds(variable, @machine.space.text(variable)) { return false }
   }
+
+  true
 }

@@ -1,3 +1,8 @@
+import runtime
+import sim
+import tasks
+import ./space { Part }
+
 fn scenes_of(setup: Setup, most_scenes: Int = Int.max_value()) -> (List<Scene>, Outcome) {
   var scenes = List<Scene>()
   outcome = run(setup, scene => {
@@ -87,4 +92,86 @@ test "the session ends as soon as both machines have run out" {
   (scenes, _) = scenes_of(Setup { cards: 9, space_bytes: 20, visitors: 1 << 50, seed: 1 })
   expect scenes.size == 1 and words_of(scenes).is_empty()
   expect scenes[0].events.count(event => event is :out_of_space(_)) == 2
+}
+
+// The tests below spoil a machine, to see that each check is made and can fail.
+
+// A machine whose three cards have been named, and the teller who named them.
+fn dealt(design: Design) -> (Run, Teller) {
+  var fortune_teller = Teller(3, 1979)
+  var side = Run { machine: Machine(design, teller.variables_for(3), 200) }
+  fortune_teller.deal((statement, expected) => side.step(statement, expected, :dealing))
+  (side, fortune_teller)
+}
+
+fn Run.spoil(edit self, variable: layout.Slot) { @machine.let(variable, [Part.of("SPOILED")]) }
+
+// Where a machine's strings are audited.
+type Ending = finishing | running_out
+
+// The message of the panic that the session ends in, if it does.
+fn panic_at(ending: Ending, side: Run, fortune_teller: Teller) -> Text? {
+  tasks.isolated(() => {
+    var ended = copy side, twin = copy fortune_teller
+    too_large = List.filled(200, u8('A'))
+    match ending {
+      :finishing => ended.finish(edit twin, 0)
+      :running_out => ended.step(:let(0, [Part.of(too_large)]), twin.expected, :dealing)
+    }
+  }) catch _ {
+    return (try runtime.last_stop()).message
+  }
+
+  none
+}
+
+test "a machine that's in order passes its audit" {
+  (side, fortune_teller) = dealt(each(Design.all))
+  expect panic_at(each(Ending.all), side, fortune_teller) is none
+}
+
+test "a changed string is noticed in any variable, at the end or on running out" {
+  var (side, fortune_teller) = dealt(each(Design.all))
+  side.spoil(each(0..5))
+  sim.allow_panics(1)
+  expect panic_at(each(Ending.all), side, fortune_teller) == "a live string has changed"
+}
+
+test "so is a back-link that leads to the wrong descriptor" {
+  var (side, fortune_teller) = dealt(:linked)
+  machine.misdirect_link(edit side.machine, each(1..5))
+  sim.allow_panics(2)
+  expect panic_at(:finishing, side, fortune_teller) == "the string space is damaged"
+
+  // A machine collects before it runs out, so the sweep meets the link first.
+  expect panic_at(:running_out, side, fortune_teller) == "a back-link leads to the wrong descriptor"
+}
+
+test "a wrong line is noticed on either machine, before it's printed" {
+  var (searched, fortune_teller) = dealt(:searched), linked = dealt(:linked).0
+  match each(Design.all) {
+    :searched => searched.spoil(teller.line_variable)
+    :linked => linked.spoil(teller.line_variable)
+  }
+
+  sim.allow_panics(1)
+  expect tasks.isolated(() => {
+    var session = Session { searched, linked }, scene = Scene { stage: :dealing, events: [] }
+    session.step(:print_line, fortune_teller.expected, edit scene)
+  }) fails tasks.StopReport { .. }
+
+  expect runtime.last_stop()?.message == "a machine told the wrong fortune"
+}
+
+test "so it is when nobody is watching" {
+  var (side, fortune_teller) = dealt(each(Design.all))
+  for card in 2..5 { side.spoil(card) }
+
+  sim.allow_panics(1)
+  expect tasks.isolated(() => {
+    var unwatched = copy side, twin = copy fortune_teller
+    unwatched.finish(edit twin, 1)
+  }) fails tasks.StopReport { .. }
+
+  expect runtime.last_stop()?.message == "a machine told the wrong fortune"
 }

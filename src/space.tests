@@ -124,6 +124,11 @@ test "the audit notices strings that overlap" {
   expect not space.is_sound()
 }
 
+// Points the slot's back-link at the next descriptor, and leaves every string as it was.
+pub fn misdirect_link(edit space: Space, slot: Slot) {
+  space.ram.store_le16(space.address(slot) + space.length(slot), u16((slot + 1) * 3))
+}
+
 // The audit written plainly, with a map.
 fn Space.plain_is_sound(self) -> Bool {
   if not @descriptors * 3 <= @bottom <= @ram.size <= 0xff00 { return false }
