@@ -62,96 +62,249 @@ fn follow_searches(
   Stretch { start, end, strings }
 }
 
+// What one search should find: the owner of the highest string below the limit, if there is one.
+spec fn is_next_down(ram: [u8], descriptors: Int, limit: Int, owner: Int) -> Bool {
+  highest = if owner == no_string { 0 } else { address_in(ram, owner) }
+  (owner == no_string or (0 <= owner < descriptors and 0 < highest < limit))
+    and every slot in 0..descriptors { not highest < address_in(ram, slot) < limit }
+}
+
 // For each slot, returns the owner of the highest string below that slot's own, or `no_string`. The
 // item after the last slot's is the owner of the highest string below `top`.
 fn search_below_each(table: [u8], top: u16) -> List<u16> {
+  spec count = table.size / descriptor_bytes
+  require table.size <= max_ram_bytes
+  claim never panics
+  claim terminates
+  claim result.size > count and is_next_down(table, count, top, result[count])
+  claim every slot in 0..count {
+    is_next_down(table, count, address_in(table, slot), result[slot])
+  }
+
   descriptors = table.size / descriptor_bytes
 
   // The margins have address 0, as empty strings do, and so are never found.
   var addresses = List.filled(lanes + descriptors + lanes + block_steps, u16(0))
   read_addresses(table, edit addresses[lanes..lanes + descriptors])
+  prove has_margins(addresses)
+  prove every slot in 0..count { addresses[lanes + slot] == address_in(table, slot) }
 
   var searches = List.filled((descriptors + 1).round_up(group_searches), u16(0))
   searches[..descriptors].copy_from(addresses[lanes..lanes + descriptors])
   searches[descriptors] = top
-  if searches.size < min_shared_searches {
-    for first in 0..searches.size by group_searches {
-      search_group(addresses, edit searches[first..first + group_searches])
-    }
-  } else {
-    searches.parallel_chunks(group_searches, (_, edit group) => search_group(addresses, edit group))
+  spec limits = searches
+  prove every slot in 0..count { limits[slot] == address_in(table, slot) }
+  search_all(addresses, edit searches)
+  proof found_in_table(table, addresses, top, searches[count])
+  prove every slot in 0..count {
+    is_next_down(table, count, address_in(table, slot), searches[slot])
+  } by {
+    found_in_table(table, addresses, limits[slot], searches[slot])
   }
 
   searches
 }
 
+inline fn search_all(addresses: [u16], edit searches: [u16]) {
+  proved require has_margins(addresses) and addresses.size <= 1 << 15
+  proved require searches.size % group_searches == 0
+  claim every at in 0..searches.size { is_found(addresses, (old searches)[at], searches[at]) }
+
+  if searches.size < min_shared_searches {
+    for first in 0..searches.size by group_searches {
+      invariant every at in first..searches.size { searches[at] == (old searches)[at] }
+      invariant every at in 0..first { is_found(addresses, (old searches)[at], searches[at]) }
+
+      search_group(addresses, edit searches[first..first + group_searches])
+    }
+  } else {
+    searches.parallel_chunks(group_searches, (first, edit group) => {
+      invariant every at in first..searches.size { searches[at] == (old searches)[at] }
+      invariant every at in 0..min(first, searches.size) {
+        is_found(addresses, (old searches)[at], searches[at])
+      }
+
+      search_group(addresses, edit group)
+    })
+  }
+}
+
 simd fn read_addresses(table: [u8], edit addresses: [u16]) {
   require table.size >= addresses.size * descriptor_bytes
+  claim every slot in 0..addresses.size { addresses[slot] == address_in(table, slot) }
 
   for slot in 0..addresses.size {
     addresses[slot] = table.load_le16(slot * descriptor_bytes + 1)
   }
 }
 
+// A number for each search in a group.
+type Grid = [[u16; lanes]; rows]
+
 // Replaces each limit with the owner of the highest string below it. Most of the real running time
 // is spent here. Each lane is one search, and at each step lane k reads `addresses[step + k]`,
 // so the table slides past all of the lanes with no shuffling.
 simd fn search_group(addresses: [u16], edit searches: [u16]) {
   require searches.size == group_searches, lanes + block_steps <= addresses.size <= 1 << 15
+  proved require has_margins(addresses)
+  claim every at in 0..group_searches { is_found(addresses, (old searches)[at], searches[at]) }
 
   // Nothing searches below an empty string.
-  if searches.all(limit => limit == 0) { return searches.fill(no_string) }
-
-  var limit = [[u16(0); lanes]; rows], best = copy limit, best_block = copy limit
-  for row in 0..rows {
-    for k in 0..lanes { limit[row][k] = searches[row * lanes + k] }
-  }
-
-  steps = addresses.size - lanes - block_steps
-  for block in 0..steps by block_steps {
-    before = best
-    for step in block..min(block + block_steps, steps) {
-      // The subtraction is meant to wrap. That ranks every address below the limit above all the
-      // others, and keeps their order.
-      for row in 0..rows {
-        for k in 0..lanes {
-          best[row][k] = max(best[row][k], addresses[step + k] -% limit[row][k])
-        }
-      }
+  if searches.all(limit => limit == 0) {
+    prove every at in 0..group_searches { is_found(addresses, searches[at], no_string) } by {
+      unfold is_found(addresses, searches[at], no_string)
     }
 
-    for row in 0..rows {
-      for k in 0..lanes {
-        best_block[row][k] = if best[row][k] != before[row][k] {
-          u16(block)
-        } else {
-          best_block[row][k]
-        }
-      }
-    }
+    return searches.fill(no_string)
   }
+
+  limit = grid_of(searches)
+  var best = [[u16(0); lanes]; rows], best_block = copy best
+  scan(addresses, limit, edit best, edit best_block)
 
   var found = [u16(0); group_searches], read_from = [u16(0); group_searches]
   for row in 0..rows {
+    invariant every at in 0..row * lanes {
+      is_located(addresses, searches[at], found[at], read_from[at])
+    }
+
     for k in 0..lanes {
+      invariant every at in 0..row * lanes + k {
+        is_located(addresses, searches[at], found[at], read_from[at])
+      }
+
       address = best[row][k] +% limit[row][k]
+      proof lane_locates(addresses, k, limit[row][k], best[row][k], best_block[row][k])
       found[row * lanes + k] = if address < limit[row][k] { address } else { 0 }
       read_from[row * lanes + k] = best_block[row][k] + u16(k)
     }
   }
 
   for search, address in found {
-    from = Int(read_from[search])
-    searches[search] = if address == 0 {
-      no_string
-    } else {
-      u16(from + step_of(address, addresses[from..][..block_steps]) - lanes)
+    invariant every at in search..group_searches { searches[at] == (old searches)[at] }
+    invariant every at in 0..search { is_found(addresses, (old searches)[at], searches[at]) }
+
+    searches[search] = owner_of(addresses, address, read_from[search], proof_only(searches[search]))
+  }
+}
+
+inline fn grid_of(numbers: [u16]) -> Grid {
+  require numbers.size == group_searches
+  claim every row in 0..rows {
+    every k in 0..lanes { result[row][k] == numbers[row * lanes + k] }
+  }
+
+  var grid = [[u16(0); lanes]; rows]
+  for row in 0..rows {
+    for k in 0..lanes { grid[row][k] = numbers[row * lanes + k] }
+  }
+
+  grid
+}
+
+// Finds each search's best rank, and the block of steps that it was seen in.
+inline fn scan(addresses: [u16], limit: Grid, edit best: Grid, edit best_block: Grid) {
+  require lanes + block_steps <= addresses.size <= 1 << 15
+  proved require every row in 0..rows {
+    every k in 0..lanes { best[row][k] == 0 and best_block[row][k] == 0 }
+  }
+
+  claim every row in 0..rows {
+    every k in 0..lanes {
+      has_scanned(
+        addresses,
+        k,
+        addresses.size - lanes - block_steps,
+        limit[row][k],
+        best[row][k],
+        best_block[row][k],
+      )
+    }
+  }
+
+  steps = addresses.size - lanes - block_steps
+  prove every row in 0..rows {
+    every k in 0..lanes {
+      has_scanned(addresses, k, 0, limit[row][k], best[row][k], best_block[row][k])
+    }
+  }
+
+  for block in 0..steps by block_steps {
+    invariant every row in 0..rows {
+      every k in 0..lanes {
+        has_scanned(addresses, k, block, limit[row][k], best[row][k], best_block[row][k])
+      }
+    }
+
+    before = best
+    for step in block..min(block + block_steps, steps) {
+      invariant every row in 0..rows {
+        every k in 0..lanes {
+          best[row][k] == best_of(addresses, block + k, step + k, limit[row][k], before[row][k])
+        }
+      }
+
+      take_step(addresses, step, limit, edit best)
+    }
+
+    spec end = min(block + block_steps, steps)
+    spec noted = best_block
+    note_block(u16(block), before, best, edit best_block)
+    prove every row in 0..rows {
+      every k in 0..lanes {
+        has_scanned(addresses, k, end, limit[row][k], best[row][k], best_block[row][k])
+      }
+    } by {
+      block_is_scanned(addresses, k, block, end, limit[row][k], before[row][k], noted[row][k])
     }
   }
 }
 
+inline fn take_step(addresses: [u16], step: Size, limit: Grid, edit best: Grid) {
+  require step + lanes <= addresses.size
+  claim every row in 0..rows {
+    every k in 0..lanes {
+      best[row][k] == max((old best)[row][k], rank(addresses[step + k], limit[row][k]))
+    }
+  }
+
+  // The subtraction is meant to wrap. That ranks every address below the limit above all the
+  // others, and keeps their order.
+  for row in 0..rows {
+    for k in 0..lanes {
+      best[row][k] = max(best[row][k], addresses[step + k] -% limit[row][k])
+    }
+  }
+}
+
+inline fn note_block(block: u16, before: Grid, best: Grid, edit best_block: Grid) {
+  claim every row in 0..rows {
+    every k in 0..lanes {
+      best_block[row][k]
+        == if best[row][k] != before[row][k] { block } else { (old best_block)[row][k] }
+    }
+  }
+
+  for row in 0..rows {
+    for k in 0..lanes {
+      best_block[row][k] = if best[row][k] != before[row][k] { block } else { best_block[row][k] }
+    }
+  }
+}
+
+inline fn owner_of(addresses: [u16], address: u16, from: Size, limit: ProofOnly<u16>) -> u16 {
+  proved require has_margins(addresses)
+    and addresses.size <= 1 << 15
+    and is_located(addresses, limit, address, from)
+  claim is_found(addresses, limit, result)
+
+  if address == 0 { return no_string }
+  u16(from + step_of(address, addresses[from..][..block_steps]) - lanes)
+}
+
 inline fn step_of(address: u16, block: [u16]) -> Int {
   require block.size == block_steps
+  claim if block.has(address) { 0 <= result < block_steps and block[result] == address }
 
   // A mask is only vectorized if it's made from a row of bytes.
   var matches = [u8(0); block_steps]

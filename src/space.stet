@@ -1,5 +1,6 @@
 // The descriptors and strings in one machine's RAM. layout.stet has the map.
-part audit, search, short_let, sweep
+part audit, rules, search, short_let, sweep
+part proofs/search
 
 import ./cycles { Work }
 import ./layout { Design, Slot, Trailer, descriptor_bytes, max_ram_bytes, max_string_bytes }
