@@ -1,6 +1,6 @@
 // The descriptors and strings in one machine's RAM. layout.stet has the map.
 part audit, rules, search, short_let, sweep
-part proofs/search
+part proofs/changes, proofs/search
 
 import ./cycles { Work }
 import ./layout { Design, Slot, Trailer, descriptor_bytes, max_ram_bytes, max_string_bytes }
@@ -10,6 +10,15 @@ pub type Space {
   pub readonly descriptors: Size,
   ram: List<u8>,
   bottom: Size,  // The address of the lowest string. All below it is free, down to the descriptors.
+  garbage: ProofOnly<List<Span>> = proof_only([]),  // Where the dead strings are.
+}
+
+// This leaves out only the field that code can't read.
+Space is Equal {
+  fn equals(self, other: Space) -> Bool {
+    (@design, @descriptors, @bottom) == (other.design, other.descriptors, other.bottom)
+      and @ram == other.ram
+  }
 }
 
 // Something that can be joined to a string: a literal in the program, or another string in RAM.
@@ -24,12 +33,19 @@ pub data Usage { strings: Int, text_bytes: Int, link_bytes: Int, spare_bytes: In
 // Every descriptor starts with an empty string.
 pub fn Space.new(design: Design, descriptors: Size, space_bytes: Size) -> Space {
   require layout.fits_in_ram(descriptors, space_bytes)
+  claim result.is_laid_out() and result.design == design and result.descriptors == descriptors
+  claim result.capacity() == space_bytes
+  claim every slot in 0..descriptors { result.string(slot).is_empty() }
 
   size = descriptors * descriptor_bytes + space_bytes
   Space { design, descriptors, ram: List.filled(size, u8(0)), bottom: size }
 }
 
-pub fn Space.text(self, slot: Slot) -> [u8] { @ram[@address(slot)..][..@length(slot)] }
+pub fn Space.text(self, slot: Slot) -> [u8] {
+  claim result == @string(slot)
+
+  @ram[@address(slot)..][..@length(slot)]
+}
 
 pub fn Space.bytes_of(self, part: Part) -> [u8] {
   match part {
@@ -66,38 +82,93 @@ pub fn Space.usage(self) -> Usage {
 pub fn Space.join(edit self, slot: Slot, part: Part, edit work: Work) {
   require 1 <= @joined_length(slot, part) <= max_string_bytes
   require @has_room(@joined_length(slot, part))
+  proved require @is_laid_out() and slot < @descriptors and @has_part(part)
+  claim @is_laid_out() and @changes_only(old self, slot)
+  claim @string(slot) == (old self).string(slot) + (old self).meaning(part)
 
+  proof slot_is_placed(self, slot)
+  proof if part is :string(source) { slot_is_placed(self, source) }
   left = @length(slot)
   length = @joined_length(slot, part)
   address = @bottom - @design.trailer_bytes - length
   @ram.copy_items(@address(slot), address, left)
+  prove @differs_in_free_space(old self)
+  proof free_space_is_unused(old self, self)
   match part {
     :literal(listing, size) =>
       @ram[address + left..address + length].copy_from(listing[listing.size - size..])
     :string(source) => @ram.copy_items(@address(source), address + left, @length(source))
   }
 
+  proof free_space_is_unused(old self, self)
+  prove @ram[address..address + length] == (old self).string(slot) + (old self).meaning(part)
   work.add(:copy_byte, length)
-  @bottom = address
+  @adopt(slot, address, length, proof_only([]), edit work)
+}
+
+// Gives the slot a string that has been written in the free space, in place of its old one. All
+// that's between that and the bottom has to be `abandoned` strings.
+inline fn Space.adopt(
+  edit self,
+  slot: Slot,
+  address: Size,
+  length: Size,
+  abandoned: ProofOnly<List<Span>>,
+  edit work: Work,
+) {
+  proved require @is_laid_out() and slot < @descriptors
+  proved require 1 <= length <= max_string_bytes and 3 * @descriptors <= address
+  proved require is_litter(@design, @ram, address + footprint(@design, length), @bottom, abandoned)
+  claim @is_laid_out() and @changes_only(old self, slot) and @bottom == address
+  claim @string(slot) == bytes_in(old @ram, address, address + length)
+
   @release(slot, edit work)
+  spec released = self
+  proof litter_stays(
+    @design,
+    old @ram,
+    @ram,
+    address + footprint(@design, length),
+    @bottom,
+    abandoned,
+  )
+  @bottom = address
+  @garbage = proof_only(@garbage + abandoned)
   @bind(slot, address, length, edit work)
+  proof adopting_keeps_layout(released, self, slot, length, abandoned)
 }
 
 // Passes a string from one descriptor to another without copying it, and leaves the first empty.
 pub fn Space.hand_over(edit self, from: Slot, to: Slot, edit work: Work) {
   require from != to
+  proved require @is_laid_out() and from < @descriptors and to < @descriptors
+  claim @is_laid_out() and @has_shape_of(old self) and @free_bytes() == (old self).free_bytes()
+  claim @string(to) == (old self).string(from) and @string(from).is_empty()
+  claim every slot in 0..@descriptors {
+    slot == from or slot == to or @string(slot) == (old self).string(slot)
+  }
 
   @release(to, edit work)
+  proof slot_is_placed(self, from)
   if @length(from) == 0 { return }
+  spec released = self
   @bind(to, @address(from), @length(from), edit work)
   @set_descriptor(from, 0, 0)
+  proof handing_over_keeps_layout(released, self, from, to)
 }
 
 // Empties a slot. Its string stays in RAM as garbage until the next collection.
 pub fn Space.release(edit self, slot: Slot, edit work: Work) {
+  proved require @is_laid_out() and slot < @descriptors
+  claim @is_laid_out() and @changes_only(old self, slot) and @string(slot).is_empty()
+  claim @bottom == old @bottom and is_same_between(@ram, old @ram, 3 * @descriptors, @bottom)
+
+  proof slot_is_placed(self, slot)
   if @length(slot) == 0 { return }
+  @garbage = proof_only(@garbage + [@span(slot)])
   @write_trailer(slot, :dead(u8(@length(slot))), edit work)
   @set_descriptor(slot, 0, 0)
+  proof releasing_keeps_layout(old self, self, slot)
 }
 
 // Packs the live strings against the top of RAM, and returns the work that it took.

@@ -1,0 +1,160 @@
+// Why joining, handing over and releasing keep RAM laid out, and leave the other strings alone.
+part of space
+
+spec fn is_same_between(ram: [u8], was: [u8], from: Int, to: Int) -> Bool {
+  ram.size == was.size and every at in 0..ram.size {
+    if from <= at < to { ram[at] == was[at] }
+  }
+}
+
+proof fn slot_is_placed(space: Space, slot: Int) {
+  require space.is_laid_out(), 0 <= slot < space.descriptors
+  claim 3 * space.descriptors <= space.bottom <= space.ram.size <= 0xff00
+  claim space.is_placed(slot) and space.string(slot).size == length_in(space.ram, slot)
+}
+
+spec fn Space.differs_in_free_space(self, was: Space) -> Bool {
+  @has_shape_of(was)
+    and @bottom == was.bottom
+    and @garbage == was.garbage
+    and is_same_between(@ram, was.ram, 0, 3 * @descriptors)
+    and is_same_between(@ram, was.ram, @bottom, @ram.size)
+}
+
+proof fn free_space_is_unused(was: Space, now: Space) {
+  require was.is_laid_out(), now.differs_in_free_space(was)
+  claim now.is_laid_out()
+  claim every slot in 0..now.descriptors {
+    now.span(slot) == was.span(slot) and now.string(slot) == was.string(slot)
+  }
+
+  prove every slot in 0..now.descriptors { now.keeps(was, slot) } by {
+    slot_is_kept(was, now, slot)
+  }
+
+  prove every dead in now.garbage { is_marked_dead(now.design, now.ram, dead) }
+  prove every at in now.bottom..now.ram.size {
+    if was.is_live_at(at) { now.is_live_at(at) }
+  }
+}
+
+spec fn Space.keeps(self, was: Space, slot: Int) -> Bool {
+  @span(slot) == was.span(slot) and @string(slot) == was.string(slot) and @is_placed(slot)
+}
+
+// A slot is as it was if nothing has written to its descriptor or its span.
+proof fn slot_is_kept(was: Space, now: Space, slot: Int) {
+  require was.is_placed(slot), now.has_shape_of(was), 0 <= slot, now.bottom <= was.bottom
+  require is_same_between(now.ram, was.ram, 3 * slot, 3 * slot + 3)
+  require is_same_between(now.ram, was.ram, was.span(slot).start, was.span(slot).end)
+  claim now.keeps(was, slot)
+}
+
+// Only these slots' descriptors have been written to, and any trailer that ends at `end`.
+spec fn Space.is_patched(self, was: Space, slot: Int, other: Int, end: Int) -> Bool {
+  @has_shape_of(was) and every at in 0..@ram.size {
+    @ram[at] == was.ram[at]
+      or 3 * slot <= at < 3 * slot + 3
+      or 3 * other <= at < 3 * other + 3
+      or (@design is :linked and end - 2 <= at < end)
+  }
+}
+
+spec fn Space.is_empty_at(self, slot: Int) -> Bool {
+  length_in(@ram, slot) == 0 and address_in(@ram, slot) == 0
+}
+
+proof fn releasing_keeps_layout(was: Space, now: Space, slot: Int) {
+  spec dead = was.span(slot)
+
+  require was.is_laid_out(), 0 <= slot < was.descriptors, length_in(was.ram, slot) > 0
+  require now.is_patched(was, slot, slot, dead.end), now.is_empty_at(slot)
+  require now.bottom == was.bottom, now.garbage == was.garbage + [dead]
+  require is_marked_dead(now.design, now.ram, dead)
+
+  claim now.is_laid_out() and now.changes_only(was, slot)
+
+  slot_is_placed(was, slot)
+  prove every other in 0..now.descriptors {
+    if other != slot { now.keeps(was, other) }
+  } by {
+    slot_is_kept(was, now, other)
+  }
+
+  prove every span in was.garbage { is_marked_dead(now.design, now.ram, span) }
+  prove is_garbage(now.design, now.ram, now.bottom, now.ram.size, now.garbage)
+  prove every at in now.bottom..now.ram.size {
+    if was.is_live_at(at) { now.is_live_at(at) or dead.has(at) }
+  }
+
+  prove every at in now.bottom..now.ram.size {
+    if covers(was.garbage, at) or dead.has(at) { covers(now.garbage, at) }
+  }
+}
+
+proof fn handing_over_keeps_layout(was: Space, now: Space, from: Int, to: Int) {
+  require was.is_laid_out(), 0 <= from < was.descriptors, 0 <= to < was.descriptors, from != to
+  require length_in(was.ram, from) > 0, was.is_empty_at(to)
+  require now.is_patched(was, from, to, was.span(from).end), now.is_empty_at(from)
+  require now.span(to) == was.span(from), now.is_placed(to)
+  require now.bottom == was.bottom, now.garbage == was.garbage
+  claim now.is_laid_out() and now.string(to) == was.string(from)
+  claim every slot in 0..now.descriptors {
+    slot == from or slot == to or now.string(slot) == was.string(slot)
+  }
+
+  slot_is_placed(was, from)
+  prove every slot in 0..now.descriptors {
+    if slot != from and slot != to { now.keeps(was, slot) }
+  } by {
+    slot_is_kept(was, now, slot)
+  }
+
+  prove every span in was.garbage { is_marked_dead(now.design, now.ram, span) }
+  prove every at in now.bottom..now.ram.size {
+    if was.is_live_at(at) { now.is_live_at(at) }
+  }
+}
+
+// These dead strings fill the bytes between the two addresses.
+spec fn is_litter(design: Design, ram: [u8], from: Int, to: Int, spans: [Span]) -> Bool {
+  from <= to
+    and is_garbage(design, ram, from, to, spans)
+    and every at in from..to { covers(spans, at) }
+}
+
+proof fn litter_stays(design: Design, was: [u8], ram: [u8], from: Int, to: Int, spans: [Span]) {
+  require is_litter(design, was, from, to, spans), is_same_between(ram, was, from, to)
+  claim is_litter(design, ram, from, to, spans)
+}
+
+proof fn adopting_keeps_layout(was: Space, now: Space, slot: Int, length: Int, abandoned: [Span]) {
+  spec end = now.bottom + footprint(now.design, length)
+
+  require was.is_laid_out(), 0 <= slot < was.descriptors, was.string(slot).is_empty()
+  require is_litter(was.design, was.ram, end, was.bottom, abandoned)
+  require 3 * was.descriptors <= now.bottom, now.garbage == was.garbage + abandoned
+  require now.is_patched(was, slot, slot, end), now.is_placed(slot)
+  require address_in(now.ram, slot) == now.bottom, length_in(now.ram, slot) == length > 0
+
+  claim now.is_laid_out() and now.changes_only(was, slot)
+  claim now.string(slot) == bytes_in(was.ram, now.bottom, now.bottom + length)
+
+  slot_is_placed(was, slot)
+  prove every other in 0..now.descriptors {
+    if other != slot { now.keeps(was, other) }
+  } by {
+    slot_is_kept(was, now, other)
+  }
+
+  litter_stays(now.design, was.ram, now.ram, end, was.bottom, abandoned)
+  prove every span in was.garbage { is_marked_dead(now.design, now.ram, span) }
+  prove is_garbage(now.design, now.ram, now.bottom, now.ram.size, now.garbage)
+  prove every at in now.bottom..now.ram.size {
+    if was.is_live_at(at) or at < end { now.is_live_at(at) }
+  }
+
+  prove every at in now.bottom..now.ram.size {
+    if covers(was.garbage, at) or covers(abandoned, at) { covers(now.garbage, at) }
+  }
+}
