@@ -39,6 +39,11 @@ pub spec fn footprint(design: Design, length: Int) -> Int {
   if length <= 0 { 0 } else if design is :linked { length + 2 } else { length }
 }
 
+// The room that all the live strings take.
+pub spec fn Space.live_bytes(self) -> Int {
+  range_list(0, @descriptors).sum(slot => footprint(@design, @string(slot).size))
+}
+
 // The size of the string space.
 pub spec fn Space.capacity(self) -> Int { @ram.size - 3 * @descriptors }
 

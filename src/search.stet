@@ -18,20 +18,36 @@ const no_string: u16 = 0xffff        // This is above every slot.
 const min_shared_searches = 512
 
 fn Space.collect_by_searching(edit self, edit work: Work) {
+  proved require @is_laid_out() and @design is :searched
+  claim @has_shape_of(old self) and is_packed(old self, @ram, old @bottom, @bottom)
+
+  was: ProofOnly<Space> = proof_only(self)
+  proof nothing_is_packed(was)
   next_down = search_below_each(@ram[..@descriptors * descriptor_bytes], u16(@ram.size))
+  proof searches_are_of_ram(was, next_down)
 
   // Other cores wrote most of this, and it's about to be read in no order.
   for at in 0..next_down.size by lanes { next_down.prefetch(at) }
 
   var slot = next_down[@descriptors], searches: Size = 1
   @bottom = @ram.size
+  spec var reached: Int = @ram.size
   while slot != no_string {
+    invariant @has_shape_of(was) and is_packed(was, @ram, reached, @bottom)
+    invariant was.is_edge(reached) and is_next_down(was.ram, was.descriptors, reached, slot)
+    invariant was.bottom <= reached <= @bottom <= @ram.size and searches + reached <= @ram.size + 1
+    decreases reached
+
+    proof search_passes_gap(was, @ram, reached, @bottom, slot)
     end = @address(slot) + @length(slot)
-    stretch = follow_searches(edit @ram, next_down, edit slot, end, @bottom - end)
-    @pack(stretch, edit work)
+    proof stretch_starts(was, @ram, end, @bottom)
+    stretch = follow_searches(edit @ram, next_down, edit slot, end, @bottom - end, was)
+    @pack(stretch, was, edit work)
     searches += stretch.strings
+    spec reached = stretch.start
   }
 
+  proof search_reaches_bottom(was, @ram, reached, @bottom)
   work.add(:start_search, searches)
   work.add(:read_descriptor, searches * @descriptors)
 }
@@ -44,15 +60,32 @@ fn follow_searches(
   edit slot: u16,
   end: Size,
   distance: Size,
+  was: ProofOnly<Space>,
 ) -> Stretch {
   require end + distance <= ram.size <= max_ram_bytes
+  proved require was.is_laid_out() and was.design is :searched and are_searches_of(was, next_down)
+  proved require was.owns(slot, end) and is_ready(was, ram, end, end, distance)
+  claim result.end == end and was.bottom <= result.start < end and was.is_edge(result.start)
+  claim result.start + result.strings <= end
+  claim is_ready(was, ram, result.start, end, distance)
+    and is_next_down(was.ram, was.descriptors, result.start, slot)
 
+  proof owner_is_next_down(was, slot, end)
   var start: Size = end, strings: Size = 0, owner = slot
   while owner != no_string {
+    invariant start >= was.bottom and start + strings <= end and was.is_edge(start)
+    invariant is_ready(was, ram, start, end, distance)
+      and is_next_down(was.ram, was.descriptors, start, owner)
+    invariant start < end or owner == slot
+    decreases start
+
+    proof descriptor_is_unmended(was, ram, start, end, distance, owner)
     at = Int(owner) * descriptor_bytes
     address = Int(ram.load_le16(at + 1))
     if address + ram[at] != start { break }
+    spec before = ram
     ram.store_le16(at + 1, u16(address + distance))
+    proof stretch_grows(was, before, ram, start, end, distance, owner)
     start = address
     strings += 1
     owner = next_down[owner]

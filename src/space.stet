@@ -1,6 +1,6 @@
 // The descriptors and strings in one machine's RAM. layout.stet has the map.
 part audit, rules, search, short_let, sweep
-part proofs/changes, proofs/search
+part proofs/changes, proofs/packing, proofs/search
 
 import ./cycles { Work }
 import ./layout { Design, Slot, Trailer, descriptor_bytes, max_ram_bytes, max_string_bytes }
@@ -173,6 +173,16 @@ pub fn Space.release(edit self, slot: Slot, edit work: Work) {
 
 // Packs the live strings against the top of RAM, and returns the work that it took.
 pub fn Space.collect(edit self) -> Work {
+  proved require @is_laid_out()
+  claim @is_laid_out() and @has_shape_of(old self)
+  claim never panics except [Work.add]
+  claim terminates
+
+  // No live string changes, and all the garbage is freed.
+  claim every slot in 0..@descriptors { @string(slot) == (old self).string(slot) }
+  claim @free_bytes() == @capacity() - (old self).live_bytes()
+
+  // The audit, which reads RAM in its own way, agrees.
   tested claim if (old self).is_sound() {
     @is_sound() and every slot in 0..@descriptors { @text(slot) == (old self).text(slot) }
   }
@@ -184,6 +194,8 @@ pub fn Space.collect(edit self) -> Work {
     :linked => @collect_by_sweeping(edit work)
   }
 
+  @garbage = proof_only([])
+  proof packing_keeps_layout(old self, self)
   work
 }
 
@@ -193,13 +205,21 @@ data Stretch { start: Size, end: Size, strings: Size }
 
 // Moves strings and their trailers up against those that this collection has already packed. Both
 // collectors go from the top down, so this only ever overwrites garbage.
-fn Space.pack(edit self, stretch: Stretch, edit work: Work) {
+fn Space.pack(edit self, stretch: Stretch, was: ProofOnly<Space>, edit work: Work) {
+  proved require was.is_laid_out() and @has_shape_of(was)
+  proved require is_ready(was, @ram, stretch.start, stretch.end, @bottom - stretch.end)
+  claim @has_shape_of(was) and is_packed(was, @ram, stretch.start, @bottom)
+
+  proof ready_is_inside(was, @ram, stretch.start, stretch.end, @bottom - stretch.end)
   size = stretch.end - stretch.start
   @bottom -= size
-  if @bottom == stretch.start { return }
-  @ram.copy_items(stretch.start, @bottom, size)
-  work.add(:move_string, stretch.strings)
-  work.add(:copy_byte, size)
+  if @bottom != stretch.start {
+    @ram.copy_items(stretch.start, @bottom, size)
+    work.add(:move_string, stretch.strings)
+    work.add(:copy_byte, size)
+  }
+
+  proof stretch_is_packed(was, old @ram, @ram, stretch.start, stretch.end, @bottom - stretch.start)
 }
 
 fn Space.bind(edit self, slot: Slot, address: Size, length: Size, edit work: Work) {

@@ -5,20 +5,32 @@ part of space
 const trailer_bytes = Design.linked.trailer_bytes
 
 fn Space.collect_by_sweeping(edit self, edit work: Work) {
+  proved require @is_laid_out() and @design is :linked
+  claim @has_shape_of(old self) and is_packed(old self, @ram, old @bottom, @bottom)
+
+  was: ProofOnly<Space> = proof_only(self)
+  proof nothing_is_packed(was)
   lowest = @bottom
   var unswept_end: Size = @ram.size
   @bottom = @ram.size
   while unswept_end > lowest {
+    invariant @has_shape_of(was) and is_packed(was, @ram, unswept_end, @bottom)
+    invariant was.is_edge(unswept_end) and lowest <= unswept_end <= @bottom <= @ram.size
+    decreases unswept_end
+
+    proof stretch_starts(was, @ram, unswept_end, @bottom)
+    proof trailer_is_right(was, @ram, unswept_end, unswept_end, @bottom - unswept_end)
     match Trailer.of_word(@ram.load_le16(unswept_end - trailer_bytes)) {
       :dead(length) => {
         work.add(:read_trailer)
+        proof gap_is_passed(was, @ram, unswept_end - trailer_bytes - length, unswept_end, @bottom)
         unswept_end -= trailer_bytes + length
       }
       :live(_) => {
-        stretch = follow_links(edit @ram, unswept_end, lowest, @bottom - unswept_end)
+        stretch = follow_links(edit @ram, unswept_end, lowest, @bottom - unswept_end, was)
         work.add(:read_trailer, stretch.strings)
         work.add(:read_descriptor, stretch.strings)
-        @pack(stretch, edit work)
+        @pack(stretch, was, edit work)
         unswept_end = stretch.start
       }
     }
@@ -27,21 +39,39 @@ fn Space.collect_by_sweeping(edit self, edit work: Work) {
 
 // Sweeps down from `end` as far as the first dead string, and adds `distance` to the address in the
 // descriptor of each live one.
-fn follow_links(edit ram: [u8], end: Size, lowest: Size, distance: Size) -> Stretch {
+fn follow_links(
+  edit ram: [u8],
+  end: Size,
+  lowest: Size,
+  distance: Size,
+  was: ProofOnly<Space>,
+) -> Stretch {
   require lowest >= descriptor_bytes, end + distance <= ram.size <= max_ram_bytes
+  proved require was.is_laid_out() and was.design is :linked and lowest == was.bottom
+  proved require was.is_edge(end) and lowest < end and is_ready(was, ram, end, end, distance)
+  proved require byte_at(ram, end - 1) != 0xff
+  claim result.end == end and lowest <= result.start < end and was.is_edge(result.start)
+  claim is_ready(was, ram, result.start, end, distance)
 
   var start: Size = end, strings: Size = 0
   while start > lowest {
     invariant start + strings <= end
+    invariant start >= lowest and was.is_edge(start) and is_ready(was, ram, start, end, distance)
+    invariant start < end or byte_at(ram, end - 1) != 0xff
+    decreases start
 
+    proof trailer_is_right(was, ram, start, end, distance)
     ram.prefetch(start - 256)  // Processors fetch ahead less well going down than going up.
     :live(owner) = Trailer.of_word(ram.load_le16(start - trailer_bytes)) else break
+    proof descriptor_is_unmended(was, ram, start, end, distance, owner / 3)
     address = Int(ram.load_le16(owner + 1))
     if address + ram[owner] + trailer_bytes != start {
       panic("a back-link leads to the wrong descriptor")
     }
 
+    spec before = ram
     ram.store_le16(owner + 1, u16(address + distance))
+    proof stretch_grows(was, before, ram, start, end, distance, owner / 3)
     start = address
     strings += 1
   }
