@@ -27,6 +27,9 @@ pub spec fn Space.meaning(self, part: Part) -> [u8] {
   }
 }
 
+// The bytes of all the parts, one after another.
+pub spec fn Space.joined(self, parts: [Part]) -> [u8] { parts.flat_map(part => @meaning(part)) }
+
 pub spec fn Space.has_part(self, part: Part) -> Bool {
   match part {
     :literal(listing, length) => length <= listing.size
@@ -49,6 +52,11 @@ pub spec fn Space.capacity(self) -> Int { @ram.size - 3 * @descriptors }
 
 pub spec fn Space.has_shape_of(self, other: Space) -> Bool {
   @design == other.design and @descriptors == other.descriptors and @ram.size == other.ram.size
+}
+
+// Every slot has the string that it had.
+pub spec fn Space.changes_nothing(self, was: Space) -> Bool {
+  @has_shape_of(was) and every slot in 0..@descriptors { @string(slot) == was.string(slot) }
 }
 
 // Every other slot has the string that it had.

@@ -11,48 +11,135 @@ pub const short_bytes = 64
 // LET it returns false, having changed nothing but free space.
 pub simd fn Space.try_short_let(edit self, variable: Slot, parts: [Part], edit work: Work) -> Bool {
   require variable < @descriptors - 1
+  proved require @is_laid_out()
+  claim @is_laid_out()
+  claim never panics except [Work.add]
+  claim if result {
+    @changes_only(old self, variable) and @string(variable) == (old self).joined(parts)
+  } else {
+    @changes_nothing(old self) and @free_bytes() == (old self).free_bytes() and work == old work
+  }
 
-  trailer = @design.trailer_bytes
-  floor = @descriptors * descriptor_bytes + short_bytes
-  edit ram = @ram[..]
-  var address: Size = @bottom, length: Size = 0, copied: Size = 0
-  for part in parts {
+  built =
+    build_short(edit @ram, @design.trailer_bytes, @descriptors, @bottom, parts, proof_only(self))
+  proof free_space_is_unused(old self, self)
+  Built { address, length, copied, abandoned } = built else return false
+
+  // The long way links each new string, and marks it as dead when the next one replaces it.
+  if @design is :linked { work.add(:write_trailer, 2 * parts.size - 1) }
+  work.add(:start_join, parts.size)
+  work.add(:copy_byte, copied)
+  @adopt(variable, address, length, abandoned, edit work)
+  true
+}
+
+// A joined string in the free space, below the half-joined ones that led to it.
+data Built { address: Size, length: Size, copied: Size, abandoned: ProofOnly<List<Span>> }
+
+inline fn build_short(
+  edit ram: [u8],
+  trailer: Size,
+  descriptors: Size,
+  bottom: Size,
+  parts: [Part],
+  was: ProofOnly<Space>,
+) -> Built? {
+  require bottom <= ram.size <= max_ram_bytes, descriptors <= layout.max_descriptors, trailer <= 2
+  proved require was.is_laid_out() and ram == was.ram and trailer == was.design.trailer_bytes
+  proved require descriptors == was.descriptors and bottom == was.bottom
+  claim was.is_only_scribbled_on(ram)
+  claim if result is some(built) {
+    1 <= built.length <= short_bytes
+      and 3 * descriptors <= built.address
+      and parts.size <= built.length
+      and bytes_in(ram, built.address, built.address + built.length) == was.joined(parts)
+      and is_litter(
+        was.design,
+        ram,
+        built.address + footprint(was.design, built.length),
+        bottom,
+        built.abandoned,
+      )
+  }
+
+  proof nothing_is_packed(was)
+  floor = descriptors * descriptor_bytes + short_bytes
+  var address: Size = bottom, length: Size = 0, copied: Size = 0
+  spec var abandoned: List<Span> = []
+  for done, part in parts {
+    invariant was.is_only_scribbled_on(ram)
+      and done <= length <= short_bytes
+      and 3 * descriptors <= address <= bottom
+    invariant copied <= bottom - address
+    invariant is_built(was.design, ram, address, length, bottom, abandoned)
+    invariant bytes_in(ram, address, address + length) == was.joined(parts[..done])
+
     end = address - trailer
-    if end - short_bytes < floor { return false }
+    if end - short_bytes < floor { return none }
 
-    var added: Size = 0
-    match part {
-      :literal(listing, size) => {
-        if listing.size < short_bytes { return false }
-        ram[end - short_bytes..end].copy_from(listing[listing.size - short_bytes..])
-        added = size
-      }
-      :string(source) => {
-        if source >= @descriptors - 1 { return false }
-        added = ram[source * descriptor_bytes]
-        if added == 0 { return false }
-        copy_short(edit ram, ram.load_le16(source * descriptor_bytes + 1) + added, end)
-      }
-    }
-
-    if not 0 < added <= short_bytes - length { return false }
+    spec before = ram
+    added = try write_part(edit ram, part, end, descriptors, was)
+    if not 0 < added <= short_bytes - length { return none }
+    prove bytes_in(ram, address, address + length) == bytes_in(before, address, address + length)
     if length > 0 { copy_short(edit ram, address + length, end - added) }
+    if trailer > 0 { ram.store_le16(end, Trailer.dead(u8(length + added)).word()) }
+    prove bytes_in(ram, end - added - length, end - added) == was.joined(parts[..done])
+    prove bytes_in(ram, end - added, end) == was.meaning(part)
+    proof one_more_part(was, parts, done)
+    proof building_goes_on(
+      was.design,
+      before,
+      ram,
+      address,
+      length,
+      bottom,
+      abandoned,
+      length + added,
+    )
+    spec abandoned = with_span(abandoned, address, footprint(was.design, length))
     length += added
     copied += length
     address = end - length
-    if trailer > 0 { ram.store_le16(end, Trailer.dead(u8(length)).word()) }
   }
 
-  if length == 0 { return false }
+  if length == 0 { return none }
+  Built { address, length, copied, abandoned: proof_only(abandoned) }
+}
 
-  // The long way links each new string, and marks it as dead when the next one replaces it.
-  if trailer > 0 { work.add(:write_trailer, 2 * parts.size - 1) }
-  work.add(:start_join, parts.size)
-  work.add(:copy_byte, copied)
-  @bottom = address
-  @release(variable, edit work)
-  @bind(variable, address, length, edit work)
-  true
+// Writes the part so that it ends at `end`, and returns its length. If that's over `short_bytes`,
+// only the end of it has been written.
+inline fn write_part(
+  edit ram: [u8],
+  part: Part,
+  end: Size,
+  descriptors: Size,
+  was: ProofOnly<Space>,
+) -> Size? {
+  proved require was.is_laid_out()
+    and was.is_only_scribbled_on(ram)
+    and descriptors == was.descriptors
+  proved require 3 * descriptors + short_bytes <= end <= was.bottom
+  claim writes_between(ram, old ram, end - short_bytes, end)
+  claim if result is some(added) and added <= short_bytes {
+    bytes_in(ram, end - added, end) == was.meaning(part)
+  }
+
+  proof nothing_is_packed(was)
+  match part {
+    :literal(listing, size) => {
+      if listing.size < short_bytes { return none }
+      ram[end - short_bytes..end].copy_from(listing[listing.size - short_bytes..])
+      size
+    }
+    :string(source) => {
+      if source >= descriptors - 1 { return none }
+      proof slot_is_placed(was, source)
+      size = ram[source * descriptor_bytes]
+      if size == 0 { return none }
+      copy_short(edit ram, ram.load_le16(source * descriptor_bytes + 1) + size, end)
+      size
+    }
+  }
 }
 
 inline fn copy_short(edit ram: [u8], from_end: Size, to_end: Size) {

@@ -1,6 +1,6 @@
 // The descriptors and strings in one machine's RAM. layout.stet has the map.
 part audit, rules, search, short_let, sweep
-part proofs/changes, proofs/packing, proofs/search
+part proofs/changes, proofs/packing, proofs/search, proofs/short_let
 
 import ./cycles { Work }
 import ./layout { Design, Slot, Trailer, descriptor_bytes, max_ram_bytes, max_string_bytes }
@@ -174,12 +174,12 @@ pub fn Space.release(edit self, slot: Slot, edit work: Work) {
 // Packs the live strings against the top of RAM, and returns the work that it took.
 pub fn Space.collect(edit self) -> Work {
   proved require @is_laid_out()
-  claim @is_laid_out() and @has_shape_of(old self)
+  claim @is_laid_out()
   claim never panics except [Work.add]
   claim terminates
 
   // No live string changes, and all the garbage is freed.
-  claim every slot in 0..@descriptors { @string(slot) == (old self).string(slot) }
+  claim @changes_nothing(old self)
   claim @free_bytes() == @capacity() - (old self).live_bytes()
 
   // The audit, which reads RAM in its own way, agrees.

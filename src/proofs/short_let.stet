@@ -1,0 +1,58 @@
+// Why a short LET's copies of a fixed size only ever spill into the free space.
+part of space
+
+spec fn writes_between(ram: [u8], was: [u8], from: Int, to: Int) -> Bool {
+  is_same_between(ram, was, 0, from) and is_same_between(ram, was, to, ram.size)
+}
+
+spec fn Space.is_only_scribbled_on(self, ram: [u8]) -> Bool {
+  writes_between(ram, @ram, 3 * @descriptors, @bottom)
+}
+
+// The string so far is marked as dead, and lies just below those that were abandoned.
+spec fn is_built(
+  design: Design,
+  ram: [u8],
+  address: Int,
+  length: Int,
+  bottom: Int,
+  abandoned: [Span],
+) -> Bool {
+  end = address + footprint(design, length)
+  is_litter(design, ram, end, bottom, abandoned)
+    and (length == 0 or is_marked_dead(design, ram, Span { start: address, end }))
+}
+
+spec fn with_span(spans: [Span], start: Int, size: Int) -> [Span] {
+  if size == 0 { spans } else { spans + [Span { start, end: start + size }] }
+}
+
+proof fn building_goes_on(
+  design: Design,
+  before: [u8],
+  ram: [u8],
+  address: Int,
+  length: Int,
+  bottom: Int,
+  abandoned: [Span],
+  longer: Int,
+) {
+  spec start = address - footprint(design, longer)
+  spec more = with_span(abandoned, address, footprint(design, length))
+
+  require length >= 0,
+    is_built(design, before, address, length, bottom, abandoned),
+    is_same_between(ram, before, address, bottom)
+  require is_marked_dead(design, ram, Span { start, end: address })
+
+  claim is_built(design, ram, start, longer, bottom, more)
+
+  litter_stays(design, before, ram, address + footprint(design, length), bottom, abandoned)
+  prove is_garbage(design, ram, address, bottom, more)
+  prove every at in address..bottom { covers(more, at) }
+}
+
+pub proof fn one_more_part(space: Space, parts: [Part], done: Int) {
+  require 0 <= done < parts.size
+  claim space.joined(parts[..done + 1]) == space.joined(parts[..done]) + space.meaning(parts[done])
+}
