@@ -1,7 +1,7 @@
 // One Sibyl-79: its string variables, its LET statement, and a record of where its time went.
 import ./cycles { Work }
 import ./layout { Design, Slot, max_string_bytes }
-import ./space { Part, Space }
+import ./space { Part, Space, footprint }
 
 pub type Error = out_of_space | string_too_long
 
@@ -17,11 +17,18 @@ pub type Machine {
   pub readonly pauses: Pauses = Pauses {},
   pub readonly other_work: Work = Work(),  // All the string work that isn't collection.
 }
+  // Between statements, RAM is laid out and no half-joined string is left.
+  claim @space.is_laid_out() and @space.descriptors >= 1
+  claim @space.string(@space.descriptors - 1).is_empty()
 
 // A machine has a descriptor for each variable, and one for the string that LET is building.
 pub fn descriptors_for(variables: Size) -> Size { variables + 1 }
 
 pub fn Machine.new(design: Design, variables: Size, space_bytes: Size) -> Machine {
+  claim result.space.design == design and result.space.capacity() == space_bytes
+  claim result.variables() == variables
+  claim every variable in 0..variables { result.space.string(variable).is_empty() }
+
   Machine { space: Space(design, descriptors_for(variables), space_bytes) }
 }
 
@@ -33,37 +40,93 @@ pub fn Machine.variables(self) -> Size { @space.descriptors - 1 }
 // collection. The half-joined string survives that because it has a descriptor of its own, which
 // the collectors treat like any other. The variable isn't touched until nothing more can fail.
 pub fn Machine.let(edit self, variable: Slot, parts: [Part]) {
+  spec was = old @space
   require variable < @variables()
 
+  // However many collections it takes, the variable gets the joined parts, and no other changes.
+  claim if succeeds {
+    @space.string(variable) == was.joined(parts) and @space.changes_only(was, variable)
+  }
+
+  // A LET that fails changes no string, and only fails if it has to.
+  claim if fails { @space.changes_nothing(was) }
+  claim if fails :string_too_long { was.joined(parts).size > 255 }
+  claim if fails :out_of_space {
+    any done in 0..parts.size { lacks_room(was, parts, done) }
+  }
+
   if not @space.try_short_let(variable, parts, edit @other_work) {
+    proof space.same_strings_join_alike(was, @space, parts)
     @let_join_by_join(variable, parts)
   }
 }
 
-fn Machine.let_join_by_join(edit self, variable: Slot, parts: [Part]) {
-  require parts.all(part => part is not :string(slot) or slot < @variables())
+// With no garbage at all, the variables and the string so far leave no room for the next join.
+pub spec fn lacks_room(was: Space, parts: [Part], done: Int) -> Bool {
+  require 0 <= done < parts.size
 
-  for part in parts {
-    @join_to_scratch(part) catch e {
-      @space.release(@scratch(), edit @other_work)
+  so_far = footprint(was.design, was.joined(parts[..done]).size)
+  next = footprint(was.design, was.joined(parts[..done + 1]).size)
+  was.live_bytes() + so_far + next > was.capacity()
+}
+
+fn Machine.let_join_by_join(edit self, variable: Slot, parts: [Part]) {
+  spec was = old @space
+  require parts.all(part => part is not :string(slot) or slot < @variables())
+  proved require variable < @variables()
+  claim if succeeds {
+    @space.string(variable) == was.joined(parts) and @space.changes_only(was, variable)
+  }
+
+  claim if fails { @space.changes_nothing(was) }
+  claim if fails :string_too_long { was.joined(parts).size > 255 }
+  claim if fails :out_of_space {
+    any done in 0..parts.size { lacks_room(was, parts, done) }
+  }
+
+  scratch: Slot = @variables()
+  for done, part in parts {
+    invariant @space.is_laid_out() and @space.changes_only(was, scratch)
+    invariant @space.string(scratch) == was.joined(parts[..done])
+
+    proof space.one_more_part(was, parts, done)
+    proof space.live_bytes_differ_at(was, @space, scratch)
+    prove @space.meaning(part) == was.meaning(part)
+    join_making_room(edit @space, scratch, part, edit @pauses, edit @other_work) catch e {
+      prove e is :string_too_long or lacks_room(was, parts, done)
+      prove was.joined(parts[..done + 1]).size <= was.joined(parts).size
+      @space.release(scratch, edit @other_work)
       fail e
     }
   }
 
-  @space.hand_over(@scratch(), variable, edit @other_work)
+  @space.hand_over(scratch, variable, edit @other_work)
 }
 
-fn Machine.scratch(self) -> Slot { @variables() }
+// It takes the machine's fields, since a Machine never has a half-joined string.
+fn join_making_room(edit ram: Space, slot: Slot, part: Part, edit pauses: Pauses, edit work: Work) {
+  spec joined = (old ram).string(slot) + (old ram).meaning(part)
+  proved require ram.is_laid_out() and slot < ram.descriptors
+  claim ram.is_laid_out()
+  claim if succeeds {
+    ram.string(slot) == joined and ram.changes_only(old ram, slot)
+  }
 
-fn Machine.join_to_scratch(edit self, part: Part) {
-  @other_work.add(:start_join)
-  if @space.bytes_of(part).is_empty() { return }
+  claim if fails { ram.changes_nothing(old ram) }
+  claim if fails :string_too_long { joined.size > 255 }
+  claim if fails :out_of_space {
+    (old ram).live_bytes() + footprint(ram.design, joined.size) > ram.capacity()
+  }
 
-  length = @space.joined_length(@scratch(), part)
+  proof space.string_has_its_length(ram, slot)
+  work.add(:start_join)
+  if ram.bytes_of(part).is_empty() { return }
+
+  length = ram.joined_length(slot, part)
   if length > max_string_bytes { fail Error.string_too_long }
-  if not @space.has_room(length) { @pauses.record(@space.collect()) }
-  if not @space.has_room(length) { fail Error.out_of_space }
-  @space.join(@scratch(), part, edit @other_work)
+  if not ram.has_room(length) { pauses.record(ram.collect()) }
+  if not ram.has_room(length) { fail Error.out_of_space }
+  ram.join(slot, part, edit work)
 }
 
 fn Pauses.record(edit self, pause: Work) {

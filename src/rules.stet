@@ -16,6 +16,7 @@ spec fn bytes_in(ram: [u8], from: Int, to: Int) -> [u8] {
 
 // The string that a slot's descriptor stands for.
 pub spec fn Space.string(self, slot: Int) -> [u8] {
+  if slot >= @descriptors { return [] }
   bytes_in(@ram, address_in(@ram, slot), address_in(@ram, slot) + length_in(@ram, slot))
 }
 

@@ -48,6 +48,8 @@ pub fn Space.text(self, slot: Slot) -> [u8] {
 }
 
 pub fn Space.bytes_of(self, part: Part) -> [u8] {
+  claim @has_part(part) and result == @meaning(part)
+
   match part {
     :literal(listing, length) => listing[listing.size - length..]
     :string(slot) => @text(slot)

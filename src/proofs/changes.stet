@@ -158,3 +158,37 @@ proof fn adopting_keeps_layout(was: Space, now: Space, slot: Int, length: Int, a
     if covers(was.garbage, at) or covers(abandoned, at) { covers(now.garbage, at) }
   }
 }
+
+pub proof fn string_has_its_length(space: Space, slot: Int) {
+  require space.is_laid_out(), 0 <= slot < space.descriptors
+  claim space.string(slot).size == length_in(space.ram, slot)
+
+  slot_is_placed(space, slot)
+}
+
+pub proof fn live_bytes_differ_at(was: Space, now: Space, slot: Int) {
+  require now.changes_only(was, slot), 0 <= slot < was.descriptors
+  claim now.live_bytes() - footprint(was.design, now.string(slot).size)
+    == was.live_bytes() - footprint(was.design, was.string(slot).size)
+
+  sum_differs_at(
+    range_list(0, was.descriptors),
+    slot,
+    each_slot => footprint(now.design, now.string(each_slot).size),
+    each_slot => footprint(was.design, was.string(each_slot).size),
+  )
+}
+
+pub proof fn same_strings_join_alike(was: Space, now: Space, parts: [Part]) {
+  require now.changes_nothing(was)
+  claim now.live_bytes() == was.live_bytes() and now.joined(parts) == was.joined(parts)
+  claim every done in 0..parts.size + 1 { now.joined(parts[..done]) == was.joined(parts[..done]) }
+
+  prove every part in parts { now.meaning(part) == was.meaning(part) }
+
+  sum_same(
+    range_list(0, was.descriptors),
+    slot => footprint(now.design, now.string(slot).size),
+    slot => footprint(was.design, was.string(slot).size),
+  )
+}
