@@ -25,6 +25,18 @@ pub fn Work.add(edit self, step: Step, times: Size = 1) { @counts[Int(step)] += 
 
 pub fn Work.count(self, step: Step) -> Size { @counts[Int(step)] }
 
+// Since `was`, only these steps of a LET have been counted, and this many of each.
+pub spec fn Work.has_added(self, was: Work, joins: Int, bytes: Int, trailers: Int) -> Bool {
+  every step in Step.all {
+    @count(step) - was.count(step) == match step {
+      :start_join => joins
+      :copy_byte => bytes
+      :write_trailer => trailers
+      else => 0
+    }
+  }
+}
+
 pub fn Work.cycles(self) -> Int { Step.all.sum(step => @count(step) * step.cycles) }
 
 test "work costs the sum of its steps" {

@@ -1,7 +1,7 @@
 // One Sibyl-79: its string variables, its LET statement, and a record of where its time went.
 import ./cycles { Work }
 import ./layout { Design, Slot, max_string_bytes }
-import ./space { Part, Space, footprint }
+import ./space { Part, Space, footprint, trailers_for }
 
 pub type Error = out_of_space | string_too_long
 
@@ -55,6 +55,17 @@ pub fn Machine.let(edit self, variable: Slot, parts: [Part]) {
     any done in 0..parts.size { lacks_room(was, parts, done) }
   }
 
+  // It costs the same by either path, and collects just when the joins don't fit in the free space.
+  claim if succeeds {
+    room = was.room_for(parts, parts.size)
+    was.is_cost_of_let(variable, parts, old @other_work, @other_work)
+      and if room <= was.free_bytes() {
+        @pauses == old @pauses and @space.free_bytes() == was.free_bytes() - room
+      } else {
+        @pauses.count > old @pauses.count
+      }
+  }
+
   if not @space.try_short_let(variable, parts, edit @other_work) {
     proof space.same_strings_join_alike(was, @space, parts)
     @let_join_by_join(variable, parts)
@@ -71,23 +82,34 @@ pub spec fn lacks_room(was: Space, parts: [Part], done: Int) -> Bool {
 }
 
 fn Machine.let_join_by_join(edit self, variable: Slot, parts: [Part]) {
-  spec was = old @space
   require parts.all(part => part is not :string(slot) or slot < @variables())
   proved require variable < @variables()
-  claim if succeeds {
-    @space.string(variable) == was.joined(parts) and @space.changes_only(was, variable)
-  }
-
-  claim if fails { @space.changes_nothing(was) }
-  claim if fails :string_too_long { was.joined(parts).size > 255 }
   claim if fails :out_of_space {
-    any done in 0..parts.size { lacks_room(was, parts, done) }
+    any done in 0..parts.size { lacks_room(old @space, parts, done) }
   }
 
+  spec was = @space
+  proof space.string_has_its_length(was, variable)
   scratch: Slot = @variables()
   for done, part in parts {
     invariant @space.is_laid_out() and @space.changes_only(was, scratch)
     invariant @space.string(scratch) == was.joined(parts[..done])
+    invariant @other_work.has_added(
+      old @other_work,
+      joins: done,
+      bytes: was.made_by(parts, done).sum(),
+      trailers: if was.design is :linked {
+        max(2 * was.made_by(parts, done).size - 1, 0)
+      } else {
+        0
+      },
+    )
+    invariant was.made_by(parts, done).is_empty() == @space.string(scratch).is_empty()
+    invariant if was.room_for(parts, done) <= was.free_bytes() {
+      @pauses == old @pauses and @space.free_bytes() == was.free_bytes() - was.room_for(parts, done)
+    } else {
+      @pauses.count > old @pauses.count
+    }
 
     proof space.one_more_part(was, parts, done)
     proof space.live_bytes_differ_at(was, @space, scratch)
@@ -116,6 +138,26 @@ fn join_making_room(edit ram: Space, slot: Slot, part: Part, edit pauses: Pauses
   claim if fails :string_too_long { joined.size > 255 }
   claim if fails :out_of_space {
     (old ram).live_bytes() + footprint(ram.design, joined.size) > ram.capacity()
+  }
+
+  spec made = if (old ram).meaning(part).is_empty() { 0 } else { joined.size }
+  claim if succeeds {
+    replaced = if made > 0 { (old ram).string(slot).size } else { 0 }
+    work.has_added(
+      old work,
+      joins: 1,
+      bytes: made,
+      trailers: trailers_for(ram.design, replaced) + trailers_for(ram.design, made),
+    )
+  }
+
+  claim if succeeds {
+    left = (old ram).free_bytes() - footprint(ram.design, made)
+    if left >= 0 {
+      pauses == old pauses and ram.free_bytes() == left
+    } else {
+      pauses.count > old pauses.count
+    }
   }
 
   proof space.string_has_its_length(ram, slot)

@@ -20,6 +20,11 @@ pub simd fn Space.try_short_let(edit self, variable: Slot, parts: [Part], edit w
     @changes_nothing(old self) and @free_bytes() == (old self).free_bytes() and work == old work
   }
 
+  claim if result {
+    (old self).is_cost_of_let(variable, parts, old work, work)
+      and 0 <= @free_bytes() == (old self).free_bytes() - (old self).room_for(parts, parts.size)
+  }
+
   built =
     build_short(edit @ram, @design.trailer_bytes, @descriptors, @bottom, parts, proof_only(self))
   proof free_space_is_unused(old self, self)
@@ -62,6 +67,13 @@ inline fn build_short(
       )
   }
 
+  claim if result is some(built) {
+    made = was.made_by(parts, parts.size)
+    made.size == parts.size > 0
+      and made.sum() == built.copied
+      and built.address == bottom - was.room_for(parts, parts.size)
+  }
+
   proof nothing_is_packed(was)
   floor = descriptors * descriptor_bytes + short_bytes
   var address: Size = bottom, length: Size = 0, copied: Size = 0
@@ -70,7 +82,8 @@ inline fn build_short(
     invariant was.is_only_scribbled_on(ram)
       and done <= length <= short_bytes
       and 3 * descriptors <= address <= bottom
-    invariant copied <= bottom - address
+    invariant was.made_by(parts, done).size == done and was.made_by(parts, done).sum() == copied
+    invariant address == bottom - was.room_for(parts, done)
     invariant is_built(was.design, ram, address, length, bottom, abandoned)
     invariant bytes_in(ram, address, address + length) == was.joined(parts[..done])
 

@@ -87,6 +87,13 @@ pub fn Space.join(edit self, slot: Slot, part: Part, edit work: Work) {
   proved require @is_laid_out() and slot < @descriptors and @has_part(part)
   claim @is_laid_out() and @changes_only(old self, slot)
   claim @string(slot) == (old self).string(slot) + (old self).meaning(part)
+  claim @free_bytes() == (old self).free_bytes() - footprint(@design, @string(slot).size)
+  claim work.has_added(
+    old work,
+    joins: 0,
+    bytes: @string(slot).size,
+    trailers: trailers_for(@design, (old self).string(slot).size) + trailers_for(@design, 1),
+  )
 
   proof slot_is_placed(self, slot)
   proof if part is :string(source) { slot_is_placed(self, source) }
@@ -123,6 +130,12 @@ inline fn Space.adopt(
   proved require is_litter(@design, @ram, address + footprint(@design, length), @bottom, abandoned)
   claim @is_laid_out() and @changes_only(old self, slot) and @bottom == address
   claim @string(slot) == bytes_in(old @ram, address, address + length)
+  claim work.has_added(
+    old work,
+    joins: 0,
+    bytes: 0,
+    trailers: trailers_for(@design, (old self).string(slot).size) + trailers_for(@design, length),
+  )
 
   @release(slot, edit work)
   spec released = self
@@ -150,6 +163,14 @@ pub fn Space.hand_over(edit self, from: Slot, to: Slot, edit work: Work) {
     slot == from or slot == to or @string(slot) == (old self).string(slot)
   }
 
+  claim work.has_added(
+    old work,
+    joins: 0,
+    bytes: 0,
+    trailers: trailers_for(@design, (old self).string(to).size)
+      + trailers_for(@design, @string(to).size),
+  )
+
   @release(to, edit work)
   proof slot_is_placed(self, from)
   if @length(from) == 0 { return }
@@ -164,6 +185,12 @@ pub fn Space.release(edit self, slot: Slot, edit work: Work) {
   proved require @is_laid_out() and slot < @descriptors
   claim @is_laid_out() and @changes_only(old self, slot) and @string(slot).is_empty()
   claim @bottom == old @bottom and is_same_between(@ram, old @ram, 3 * @descriptors, @bottom)
+  claim work.has_added(
+    old work,
+    joins: 0,
+    bytes: 0,
+    trailers: trailers_for(@design, (old self).string(slot).size),
+  )
 
   proof slot_is_placed(self, slot)
   if @length(slot) == 0 { return }

@@ -161,7 +161,7 @@ proof fn adopting_keeps_layout(was: Space, now: Space, slot: Int, length: Int, a
 
 pub proof fn string_has_its_length(space: Space, slot: Int) {
   require space.is_laid_out(), 0 <= slot < space.descriptors
-  claim space.string(slot).size == length_in(space.ram, slot)
+  claim space.string(slot).size == length_in(space.ram, slot) and space.free_bytes() >= 0
 
   slot_is_placed(space, slot)
 }
@@ -183,6 +183,7 @@ pub proof fn same_strings_join_alike(was: Space, now: Space, parts: [Part]) {
   require now.changes_nothing(was)
   claim now.live_bytes() == was.live_bytes() and now.joined(parts) == was.joined(parts)
   claim every done in 0..parts.size + 1 { now.joined(parts[..done]) == was.joined(parts[..done]) }
+  claim every done in 0..parts.size + 1 { now.made_by(parts, done) == was.made_by(parts, done) }
 
   prove every part in parts { now.meaning(part) == was.meaning(part) }
 
