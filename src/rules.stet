@@ -71,6 +71,30 @@ pub spec fn Space.room_for(self, parts: [Part], count: Int) -> Int {
   made.sum() + if @design is :linked { 2 * made.size } else { 0 }
 }
 
+// The steps that the Sibyl-79 takes, a string at a time, to collect `was` and leave this.
+pub spec fn Space.steps_to_collect(self, was: Space, step: Step) -> Int {
+  slots = range_list(0, @descriptors)
+  live = slots.count(slot => length_in(was.ram, slot) > 0)
+  is_linked = @design is :linked
+  match step {
+    :start_collection => 1
+    :start_search => if is_linked { 0 } else { live + 1 }
+    :read_descriptor => if is_linked { live } else { (live + 1) * @descriptors }
+    :read_trailer => if is_linked { live + was.garbage.size } else { 0 }
+    :move_string => slots.count(slot => @bytes_moved(was, slot) > 0)
+    :copy_byte => slots.sum(slot => @bytes_moved(was, slot))
+    :start_join | :write_trailer => 0
+  }
+}
+
+spec fn Space.bytes_moved(self, was: Space, slot: Int) -> Int {
+  if address_in(@ram, slot) == address_in(was.ram, slot) {
+    0
+  } else {
+    footprint(@design, length_in(was.ram, slot))
+  }
+}
+
 pub spec fn Space.has_part(self, part: Part) -> Bool {
   match part {
     :literal(listing, length) => length <= listing.size

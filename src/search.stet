@@ -20,9 +20,17 @@ const min_shared_searches = 512
 fn Space.collect_by_searching(edit self, edit work: Work) {
   proved require @is_laid_out() and @design is :searched
   claim @has_shape_of(old self) and is_packed(old self, @ram, old @bottom, @bottom)
+  claim has_moved(old self, old @bottom, old work, work)
+  claim work.count(:read_trailer) == (old work).count(:read_trailer)
+  claim work.count(:start_search)
+    == (old work).count(:start_search) + (old self).tally(:strings, old @bottom) + 1
+  claim work.count(:read_descriptor)
+    == (old work).count(:read_descriptor)
+      + ((old self).tally(:strings, old @bottom) + 1) * @descriptors
 
   was: ProofOnly<Space> = proof_only(self)
   proof nothing_is_packed(was)
+  proof nothing_is_tallied(was)
   next_down = search_below_each(@ram[..@descriptors * descriptor_bytes], u16(@ram.size))
   proof searches_are_of_ram(was, next_down)
 
@@ -36,10 +44,17 @@ fn Space.collect_by_searching(edit self, edit work: Work) {
     invariant @has_shape_of(was) and is_packed(was, @ram, reached, @bottom)
     invariant was.is_edge(reached) and is_next_down(was.ram, was.descriptors, reached, slot)
     invariant was.bottom <= reached <= @bottom <= @ram.size and searches + reached <= @ram.size + 1
+    invariant has_moved(was, reached, old work, work)
+      and searches == was.tally(:strings, reached) + 1
+    invariant every step in [Step.start_search, :read_descriptor, :read_trailer] {
+      work.count(step) == (old work).count(step)
+    }
+
     decreases reached
 
     proof search_passes_gap(was, @ram, reached, @bottom, slot)
     end = @address(slot) + @length(slot)
+    proof gap_is_not_tallied(was, end, reached)
     proof stretch_starts(was, @ram, end, @bottom)
     stretch = follow_searches(edit @ram, next_down, edit slot, end, @bottom - end, was)
     @pack(stretch, was, edit work)
@@ -48,6 +63,7 @@ fn Space.collect_by_searching(edit self, edit work: Work) {
   }
 
   proof search_reaches_bottom(was, @ram, reached, @bottom)
+  proof gap_is_not_tallied(was, was.bottom, reached)
   work.add(:start_search, searches)
   work.add(:read_descriptor, searches * @descriptors)
 }
@@ -67,6 +83,7 @@ fn follow_searches(
   proved require was.owns(slot, end) and is_ready(was, ram, end, end, distance)
   claim result.end == end and was.bottom <= result.start < end and was.is_edge(result.start)
   claim result.start + result.strings <= end
+    and is_tallied(was, result.start, end, distance, result.strings)
   claim is_ready(was, ram, result.start, end, distance)
     and is_next_down(was.ram, was.descriptors, result.start, slot)
 
@@ -77,6 +94,7 @@ fn follow_searches(
     invariant is_ready(was, ram, start, end, distance)
       and is_next_down(was.ram, was.descriptors, start, owner)
     invariant start < end or owner == slot
+    invariant is_tallied(was, start, end, distance, strings)
     decreases start
 
     proof descriptor_is_unmended(was, ram, start, end, distance, owner)
@@ -86,6 +104,7 @@ fn follow_searches(
     spec before = ram
     ram.store_le16(at + 1, u16(address + distance))
     proof stretch_grows(was, before, ram, start, end, distance, owner)
+    proof tally_grows(was, before, start, end, distance, strings, owner)
     start = address
     strings += 1
     owner = next_down[owner]

@@ -1,8 +1,8 @@
 // The descriptors and strings in one machine's RAM. layout.stet has the map.
 part audit, rules, search, short_let, sweep
-part proofs/changes, proofs/packing, proofs/search, proofs/short_let
+part proofs/changes, proofs/packing, proofs/search, proofs/short_let, proofs/tally
 
-import ./cycles { Work }
+import ./cycles { Step, Work }
 import ./layout { Design, Slot, Trailer, descriptor_bytes, max_ram_bytes, max_string_bytes }
 
 pub type Space {
@@ -211,6 +211,9 @@ pub fn Space.collect(edit self) -> Work {
   claim @changes_nothing(old self)
   claim @free_bytes() == @capacity() - (old self).live_bytes()
 
+  // The work is what a collector that took one string at a time would do.
+  claim every step in Step.all { result.count(step) == @steps_to_collect(old self, step) }
+
   // The audit, which reads RAM in its own way, agrees.
   tested claim if (old self).is_sound() {
     @is_sound() and every slot in 0..@descriptors { @text(slot) == (old self).text(slot) }
@@ -225,6 +228,7 @@ pub fn Space.collect(edit self) -> Work {
 
   @garbage = proof_only([])
   proof packing_keeps_layout(old self, self)
+  proof tally_is_complete(old self, self)
   work
 }
 
@@ -238,6 +242,13 @@ fn Space.pack(edit self, stretch: Stretch, was: ProofOnly<Space>, edit work: Wor
   proved require was.is_laid_out() and @has_shape_of(was)
   proved require is_ready(was, @ram, stretch.start, stretch.end, @bottom - stretch.end)
   claim @has_shape_of(was) and is_packed(was, @ram, stretch.start, @bottom)
+  claim every step in Step.all {
+    work.count(step) - (old work).count(step) == match step {
+      :move_string if old @bottom != stretch.end => stretch.strings
+      :copy_byte if old @bottom != stretch.end => stretch.end - stretch.start
+      else => 0
+    }
+  }
 
   proof ready_is_inside(was, @ram, stretch.start, stretch.end, @bottom - stretch.end)
   size = stretch.end - stretch.start

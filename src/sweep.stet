@@ -7,15 +7,18 @@ const trailer_bytes = Design.linked.trailer_bytes
 fn Space.collect_by_sweeping(edit self, edit work: Work) {
   proved require @is_laid_out() and @design is :linked
   claim @has_shape_of(old self) and is_packed(old self, @ram, old @bottom, @bottom)
+  claim has_swept(old self, old @bottom, old work, work)
 
   was: ProofOnly<Space> = proof_only(self)
   proof nothing_is_packed(was)
+  proof nothing_is_tallied(was)
   lowest = @bottom
   var unswept_end: Size = @ram.size
   @bottom = @ram.size
   while unswept_end > lowest {
     invariant @has_shape_of(was) and is_packed(was, @ram, unswept_end, @bottom)
     invariant was.is_edge(unswept_end) and lowest <= unswept_end <= @bottom <= @ram.size
+    invariant has_swept(was, unswept_end, old work, work)
     decreases unswept_end
 
     proof stretch_starts(was, @ram, unswept_end, @bottom)
@@ -24,6 +27,12 @@ fn Space.collect_by_sweeping(edit self, edit work: Work) {
       :dead(length) => {
         work.add(:read_trailer)
         proof gap_is_passed(was, @ram, unswept_end - trailer_bytes - length, unswept_end, @bottom)
+        proof gap_is_not_tallied(was, unswept_end - trailer_bytes - length, unswept_end)
+        proof dead_string_is_tallied(was, Span {
+          start: unswept_end - trailer_bytes - length,
+          end: unswept_end,
+        })
+
         unswept_end -= trailer_bytes + length
       }
       :live(_) => {
@@ -52,12 +61,14 @@ fn follow_links(
   proved require byte_at(ram, end - 1) != 0xff
   claim result.end == end and lowest <= result.start < end and was.is_edge(result.start)
   claim is_ready(was, ram, result.start, end, distance)
+  claim is_tallied(was, result.start, end, distance, result.strings)
 
   var start: Size = end, strings: Size = 0
   while start > lowest {
     invariant start + strings <= end
     invariant start >= lowest and was.is_edge(start) and is_ready(was, ram, start, end, distance)
     invariant start < end or byte_at(ram, end - 1) != 0xff
+    invariant is_tallied(was, start, end, distance, strings)
     decreases start
 
     proof trailer_is_right(was, ram, start, end, distance)
@@ -72,6 +83,7 @@ fn follow_links(
     spec before = ram
     ram.store_le16(owner + 1, u16(address + distance))
     proof stretch_grows(was, before, ram, start, end, distance, owner / 3)
+    proof tally_grows(was, before, start, end, distance, strings, owner / 3)
     start = address
     strings += 1
   }

@@ -253,7 +253,10 @@ proof fn trailer_is_right(was: Space, ram: [u8], at: Int, end: Int, distance: In
 
   claim was.bottom + 2 <= at <= ram.size
   claim if byte_at(ram, at - 1) == 0xff {
-    was.bottom <= dead_start and was.is_gap(dead_start, at) and was.is_edge(dead_start)
+    was.bottom <= dead_start
+      and was.is_gap(dead_start, at)
+      and was.is_edge(dead_start)
+      and was.garbage.has(Span { start: dead_start, end: at })
   }
 
   claim if byte_at(ram, at - 1) != 0xff {
@@ -322,7 +325,7 @@ proof fn search_passes_gap(was: Space, ram: [u8], from: Int, bottom: Int, slot: 
   require was.is_laid_out(), is_packed(was, ram, from, bottom), was.is_edge(from)
   require slot != no_string, is_next_down(was.ram, was.descriptors, from, slot)
 
-  claim was.owns(slot, end) and end <= from and is_packed(was, ram, end, bottom)
+  claim was.owns(slot, end) and was.is_gap(end, from) and is_packed(was, ram, end, bottom)
   claim length_in(ram, slot) == length_in(was.ram, slot)
     and address_in(ram, slot) == address_in(was.ram, slot)
 
@@ -334,7 +337,7 @@ proof fn search_reaches_bottom(was: Space, ram: [u8], from: Int, bottom: Int) {
   require was.is_laid_out(),
     is_packed(was, ram, from, bottom),
     is_next_down(was.ram, was.descriptors, from, no_string)
-  claim is_packed(was, ram, was.bottom, bottom)
+  claim was.is_gap(was.bottom, from) and is_packed(was, ram, was.bottom, bottom)
 
   gap_is_passed(was, ram, was.bottom, from, bottom)
 }
