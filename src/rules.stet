@@ -119,9 +119,13 @@ pub spec fn Space.has_shape_of(self, other: Space) -> Bool {
   @design == other.design and @descriptors == other.descriptors and @ram.size == other.ram.size
 }
 
-// Every slot has the string that it had.
+pub spec fn Space.has_strings_of(self, other: Space) -> Bool {
+  @descriptors == other.descriptors
+    and every slot in 0..@descriptors { @string(slot) == other.string(slot) }
+}
+
 pub spec fn Space.changes_nothing(self, was: Space) -> Bool {
-  @has_shape_of(was) and every slot in 0..@descriptors { @string(slot) == was.string(slot) }
+  @has_shape_of(was) and @has_strings_of(was)
 }
 
 // Every other slot has the string that it had.

@@ -6,6 +6,7 @@
 import parallel
 import ./layout { Design }
 import ./machine { Machine }
+import ./space
 import ./teller { Cards, Expected, Statement, Teller }
 
 pub data Setup { cards: Cards, space_bytes: Size, visitors: Size, seed: Int }
@@ -74,6 +75,10 @@ pub fn run<E>(setup: Setup, watch: fn(Scene) -> Interest fails E) -> Outcome fai
 }
 
 type Session { searched: Run, linked: Run }
+  // Until one of them runs out, the machines hold the same strings, and so print the same lines.
+  claim if @searched.is_running() and @linked.is_running() {
+    @searched.machine.space.has_strings_of(@linked.machine.space)
+  }
 
 fn Session.is_stuck(self) -> Bool { not @searched.is_running() and not @linked.is_running() }
 
@@ -93,6 +98,10 @@ fn Session.play(edit self, stage: Stage, edit fortune_teller: Teller) -> Scene {
 
 fn Session.step(edit self, statement: Statement, expected: Expected, edit scene: Scene) {
   if @is_stuck() { return }
+
+  proof if statement is :let(_, parts) {
+    space.designs_join_alike(@searched.machine.space, @linked.machine.space, parts)
+  }
 
   @searched.step_in_scene(statement, expected, edit scene)
   @linked.step_in_scene(statement, expected, edit scene)
@@ -129,6 +138,22 @@ fn Run.step_in_scene(edit self, statement: Statement, expected: Expected, edit s
 
 // `expected` is what the variables hold before the statement, and still have to if it fails.
 inline fn Run.step(edit self, statement: Statement, expected: Expected, stage: Stage) {
+  spec was = old @machine.space
+
+  // A machine either carries out the statement, or stops for lack of room with no string changed.
+  claim if @is_running() and statement is :let(variable, parts) {
+    @machine.space.string(variable) == was.joined(parts)
+      and @machine.space.changes_only(was, variable)
+  } else {
+    @machine.space.changes_nothing(was)
+  }
+
+  claim if (old self).is_running() and not @is_running() {
+    statement is :let(_, parts)
+      and any done in 0..parts.size { machine.lacks_room(was, parts, done) }
+  }
+
+  // It's audited as it stops, and each line is checked.
   claim if (old self).is_running() and not @is_running() { @holds(expected) }
   claim if @is_running() and statement is :print_line {
     @machine.space.text(teller.line_variable) == expected.line()

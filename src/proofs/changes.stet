@@ -193,3 +193,9 @@ pub proof fn same_strings_join_alike(was: Space, now: Space, parts: [Part]) {
     slot => footprint(was.design, was.string(slot).size),
   )
 }
+
+pub proof fn designs_join_alike(one: Space, other: Space, parts: [Part]) {
+  claim if one.has_strings_of(other) { one.joined(parts) == other.joined(parts) } by {
+    prove every part in parts { one.meaning(part) == other.meaning(part) }
+  }
+}
