@@ -41,13 +41,13 @@ pub fn Space.new(design: Design, descriptors: Size, space_bytes: Size) -> Space 
   Space { design, descriptors, ram: List.filled(size, u8(0)), bottom: size }
 }
 
-pub fn Space.text(self, slot: Slot) -> [u8] {
+pub inline fn Space.text(self, slot: Slot) -> [u8] {
   claim result == @string(slot)
 
   @ram[@address(slot)..][..@length(slot)]
 }
 
-pub fn Space.bytes_of(self, part: Part) -> [u8] {
+pub inline fn Space.bytes_of(self, part: Part) -> [u8] {
   claim @has_part(part) and result == @meaning(part)
 
   match part {
@@ -56,7 +56,7 @@ pub fn Space.bytes_of(self, part: Part) -> [u8] {
   }
 }
 
-pub fn Space.joined_length(self, slot: Slot, part: Part) -> Size {
+pub inline fn Space.joined_length(self, slot: Slot, part: Part) -> Size {
   @length(slot) + @bytes_of(part).size
 }
 
@@ -68,6 +68,12 @@ pub fn Space.has_room(self, length: Size) -> Bool {
 }
 
 pub fn Space.usage(self) -> Usage {
+  spec slots = range_list(0, @descriptors)
+  claim result.strings == slots.count(slot => length_in(@ram, slot) > 0)
+  claim result.text_bytes == slots.sum(slot => length_in(@ram, slot))
+  claim result.link_bytes == if @design is :linked { 2 * result.strings } else { 0 }
+  claim result.text_bytes + result.link_bytes + result.spare_bytes == @capacity()
+
   var strings = 0, text_bytes = 0
   for slot in 0..@descriptors {
     if @length(slot) > 0 { strings += 1 }
@@ -85,6 +91,7 @@ pub fn Space.join(edit self, slot: Slot, part: Part, edit work: Work) {
   require 1 <= @joined_length(slot, part) <= max_string_bytes
   require @has_room(@joined_length(slot, part))
   proved require @is_laid_out() and slot < @descriptors and @has_part(part)
+  claim never panics except [Work.add]
   claim @is_laid_out() and @changes_only(old self, slot)
   claim @string(slot) == (old self).string(slot) + (old self).meaning(part)
   claim @free_bytes() == (old self).free_bytes() - footprint(@design, @string(slot).size)
@@ -157,6 +164,7 @@ inline fn Space.adopt(
 pub fn Space.hand_over(edit self, from: Slot, to: Slot, edit work: Work) {
   require from != to
   proved require @is_laid_out() and from < @descriptors and to < @descriptors
+  claim never panics except [Work.add]
   claim @is_laid_out() and @has_shape_of(old self) and @free_bytes() == (old self).free_bytes()
   claim @string(to) == (old self).string(from) and @string(from).is_empty()
   claim every slot in 0..@descriptors {
@@ -183,6 +191,7 @@ pub fn Space.hand_over(edit self, from: Slot, to: Slot, edit work: Work) {
 // Empties a slot. Its string stays in RAM as garbage until the next collection.
 pub fn Space.release(edit self, slot: Slot, edit work: Work) {
   proved require @is_laid_out() and slot < @descriptors
+  claim never panics except [Work.add]
   claim @is_laid_out() and @changes_only(old self, slot) and @string(slot).is_empty()
   claim @bottom == old @bottom and is_same_between(@ram, old @ram, 3 * @descriptors, @bottom)
   claim work.has_added(
@@ -262,12 +271,12 @@ fn Space.pack(edit self, stretch: Stretch, was: ProofOnly<Space>, edit work: Wor
   proof stretch_is_packed(was, old @ram, @ram, stretch.start, stretch.end, @bottom - stretch.start)
 }
 
-fn Space.bind(edit self, slot: Slot, address: Size, length: Size, edit work: Work) {
+inline fn Space.bind(edit self, slot: Slot, address: Size, length: Size, edit work: Work) {
   @set_descriptor(slot, address, length)
   @write_trailer(slot, :live(@descriptor_at(slot)), edit work)
 }
 
-fn Space.write_trailer(edit self, slot: Slot, trailer: Trailer, edit work: Work) {
+inline fn Space.write_trailer(edit self, slot: Slot, trailer: Trailer, edit work: Work) {
   if @design is :searched { return }
   @ram.store_le16(@address(slot) + @length(slot), trailer.word())
   work.add(:write_trailer)
@@ -277,7 +286,7 @@ fn Space.length(self, slot: Slot) -> Size { @ram[@descriptor_at(slot)] }
 
 fn Space.address(self, slot: Slot) -> Size { @ram.load_le16(@descriptor_at(slot) + 1) }
 
-fn Space.set_descriptor(edit self, slot: Slot, address: Size, length: Size) {
+inline fn Space.set_descriptor(edit self, slot: Slot, address: Size, length: Size) {
   at = @descriptor_at(slot)
   @ram[at] = u8(length)
   @ram.store_le16(at + 1, u16(address))
