@@ -41,8 +41,9 @@ fn Space.collect_by_searching(edit self, edit work: Work) {
   @bottom = @ram.size
   spec var reached: Int = @ram.size
   while slot != no_string {
-    invariant @has_shape_of(was) and is_packed(was, @ram, reached, @bottom)
-    invariant was.is_edge(reached) and is_next_down(was.ram, was.descriptors, reached, slot)
+    // All from `reached` up is packed, and `slot` owns the next string down.
+    invariant is_packed(was, @ram, reached, @bottom)
+      and is_next_down(was.ram, was.descriptors, reached, slot)
     invariant was.bottom <= reached <= @bottom <= @ram.size and searches + reached <= @ram.size + 1
     invariant has_moved(was, reached, old work, work)
       and searches == was.tally(:strings, reached) + 1
@@ -62,7 +63,6 @@ fn Space.collect_by_searching(edit self, edit work: Work) {
     spec reached = stretch.start
   }
 
-  proof search_reaches_bottom(was, @ram, reached, @bottom)
   proof gap_is_not_tallied(was, was.bottom, reached)
   work.add(:start_search, searches)
   work.add(:read_descriptor, searches * @descriptors)
@@ -87,14 +87,11 @@ fn follow_searches(
   claim is_ready(was, ram, result.start, end, distance)
     and is_next_down(was.ram, was.descriptors, result.start, slot)
 
-  proof owner_is_next_down(was, slot, end)
   var start: Size = end, strings: Size = 0, owner = slot
   while owner != no_string {
     invariant start >= was.bottom and start + strings <= end and was.is_edge(start)
     invariant is_ready(was, ram, start, end, distance)
       and is_next_down(was.ram, was.descriptors, start, owner)
-    invariant start < end or owner == slot
-    invariant is_tallied(was, start, end, distance, strings)
     decreases start
 
     proof descriptor_is_unmended(was, ram, start, end, distance, owner)
@@ -138,22 +135,11 @@ fn search_below_each(table: [u8], top: u16) -> List<u16> {
   // The margins have address 0, as empty strings do, and so are never found.
   var addresses = List.filled(lanes + descriptors + lanes + block_steps, u16(0))
   read_addresses(table, edit addresses[lanes..lanes + descriptors])
-  prove has_margins(addresses)
-  prove every slot in 0..count { addresses[lanes + slot] == address_in(table, slot) }
 
   var searches = List.filled((descriptors + 1).round_up(group_searches), u16(0))
   searches[..descriptors].copy_from(addresses[lanes..lanes + descriptors])
   searches[descriptors] = top
-  spec limits = searches
-  prove every slot in 0..count { limits[slot] == address_in(table, slot) }
   search_all(addresses, edit searches)
-  proof found_in_table(table, addresses, top, searches[count])
-  prove every slot in 0..count {
-    is_next_down(table, count, address_in(table, slot), searches[slot])
-  } by {
-    found_in_table(table, addresses, limits[slot], searches[slot])
-  }
-
   searches
 }
 
@@ -165,19 +151,11 @@ inline fn search_all(addresses: [u16], edit searches: [u16]) {
   if searches.size < min_shared_searches {
     for first in 0..searches.size by group_searches {
       invariant every at in first..searches.size { searches[at] == (old searches)[at] }
-      invariant every at in 0..first { is_found(addresses, (old searches)[at], searches[at]) }
 
       search_group(addresses, edit searches[first..first + group_searches])
     }
   } else {
-    searches.parallel_chunks(group_searches, (first, edit group) => {
-      invariant every at in first..searches.size { searches[at] == (old searches)[at] }
-      invariant every at in 0..min(first, searches.size) {
-        is_found(addresses, (old searches)[at], searches[at])
-      }
-
-      search_group(addresses, edit group)
-    })
+    searches.parallel_chunks(group_searches, (_, edit group) => search_group(addresses, edit group))
   }
 }
 
@@ -202,13 +180,7 @@ simd fn search_group(addresses: [u16], edit searches: [u16]) {
   claim every at in 0..group_searches { is_found(addresses, (old searches)[at], searches[at]) }
 
   // Nothing searches below an empty string.
-  if searches.all(limit => limit == 0) {
-    prove every at in 0..group_searches { is_found(addresses, searches[at], no_string) } by {
-      unfold is_found(addresses, searches[at], no_string)
-    }
-
-    return searches.fill(no_string)
-  }
+  if searches.all(limit => limit == 0) { return searches.fill(no_string) }
 
   limit = grid_of(searches)
   var best = [[u16(0); lanes]; rows], best_block = copy best
@@ -226,14 +198,12 @@ simd fn search_group(addresses: [u16], edit searches: [u16]) {
       }
 
       address = best[row][k] +% limit[row][k]
-      proof lane_locates(addresses, k, limit[row][k], best[row][k], best_block[row][k])
       found[row * lanes + k] = if address < limit[row][k] { address } else { 0 }
       read_from[row * lanes + k] = best_block[row][k] + u16(k)
     }
   }
 
   for search, address in found {
-    invariant every at in search..group_searches { searches[at] == (old searches)[at] }
     invariant every at in 0..search { is_found(addresses, (old searches)[at], searches[at]) }
 
     searches[search] = owner_of(addresses, address, read_from[search], proof_only(searches[search]))
@@ -275,12 +245,6 @@ inline fn scan(addresses: [u16], limit: Grid, edit best: Grid, edit best_block: 
   }
 
   steps = addresses.size - lanes - block_steps
-  prove every row in 0..rows {
-    every k in 0..lanes {
-      has_scanned(addresses, k, 0, limit[row][k], best[row][k], best_block[row][k])
-    }
-  }
-
   for block in 0..steps by block_steps {
     invariant every row in 0..rows {
       every k in 0..lanes {

@@ -74,17 +74,15 @@ inline fn build_short(
       and built.address == bottom - was.room_for(parts, parts.size)
   }
 
-  proof nothing_is_packed(was)
   floor = descriptors * descriptor_bytes + short_bytes
   var address: Size = bottom, length: Size = 0, copied: Size = 0
   spec var abandoned: List<Span> = []
   for done, part in parts {
+    // The excess of each copy has landed in the free space, below the strings that were made.
     invariant was.is_only_scribbled_on(ram)
-      and done <= length <= short_bytes
-      and 3 * descriptors <= address <= bottom
+      and is_built(was.design, ram, address, length, bottom, abandoned)
     invariant was.made_by(parts, done).size == done and was.made_by(parts, done).sum() == copied
     invariant address == bottom - was.room_for(parts, done)
-    invariant is_built(was.design, ram, address, length, bottom, abandoned)
     invariant bytes_in(ram, address, address + length) == was.joined(parts[..done])
 
     end = address - trailer
@@ -93,12 +91,8 @@ inline fn build_short(
     spec before = ram
     added = try write_part(edit ram, part, end, descriptors, was)
     if not 0 < added <= short_bytes - length { return none }
-    prove bytes_in(ram, address, address + length) == bytes_in(before, address, address + length)
     if length > 0 { copy_short(edit ram, address + length, end - added) }
     if trailer > 0 { ram.store_le16(end, Trailer.dead(u8(length + added)).word()) }
-    prove bytes_in(ram, end - added - length, end - added) == was.joined(parts[..done])
-    prove bytes_in(ram, end - added, end) == was.meaning(part)
-    proof one_more_part(was, parts, done)
     proof building_goes_on(
       was.design,
       before,
@@ -137,7 +131,6 @@ inline fn write_part(
     bytes_in(ram, end - added, end) == was.meaning(part)
   }
 
-  proof nothing_is_packed(was)
   match part {
     :literal(listing, size) => {
       if listing.size < short_bytes { return none }
@@ -146,7 +139,6 @@ inline fn write_part(
     }
     :string(source) => {
       if source >= descriptors - 1 { return none }
-      proof slot_is_placed(was, source)
       size = ram[source * descriptor_bytes]
       if size == 0 { return none }
       copy_short(edit ram, ram.load_le16(source * descriptor_bytes + 1) + size, end)

@@ -146,14 +146,6 @@ inline fn Space.adopt(
 
   @release(slot, edit work)
   spec released = self
-  proof litter_stays(
-    @design,
-    old @ram,
-    @ram,
-    address + footprint(@design, length),
-    @bottom,
-    abandoned,
-  )
   @bottom = address
   @garbage = proof_only(@garbage + abandoned)
   @bind(slot, address, length, edit work)
@@ -201,7 +193,6 @@ pub fn Space.release(edit self, slot: Slot, edit work: Work) {
     trailers: trailers_for(@design, (old self).string(slot).size),
   )
 
-  proof slot_is_placed(self, slot)
   if @length(slot) == 0 { return }
   @garbage = proof_only(@garbage + [@span(slot)])
   @write_trailer(slot, :dead(u8(@length(slot))), edit work)
@@ -259,7 +250,6 @@ fn Space.pack(edit self, stretch: Stretch, was: ProofOnly<Space>, edit work: Wor
     }
   }
 
-  proof ready_is_inside(was, @ram, stretch.start, stretch.end, @bottom - stretch.end)
   size = stretch.end - stretch.start
   @bottom -= size
   if @bottom != stretch.start {

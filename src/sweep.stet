@@ -16,12 +16,11 @@ fn Space.collect_by_sweeping(edit self, edit work: Work) {
   var unswept_end: Size = @ram.size
   @bottom = @ram.size
   while unswept_end > lowest {
-    invariant @has_shape_of(was) and is_packed(was, @ram, unswept_end, @bottom)
-    invariant was.is_edge(unswept_end) and lowest <= unswept_end <= @bottom <= @ram.size
+    // All that has been swept is packed, and the two bytes below it are a trailer.
+    invariant is_packed(was, @ram, unswept_end, @bottom) and was.is_edge(unswept_end)
     invariant has_swept(was, unswept_end, old work, work)
     decreases unswept_end
 
-    proof stretch_starts(was, @ram, unswept_end, @bottom)
     proof trailer_is_right(was, @ram, unswept_end, unswept_end, @bottom - unswept_end)
     match Trailer.of_word(@ram.load_le16(unswept_end - trailer_bytes)) {
       :dead(length) => {
@@ -67,8 +66,6 @@ fn follow_links(
   while start > lowest {
     invariant start + strings <= end
     invariant start >= lowest and was.is_edge(start) and is_ready(was, ram, start, end, distance)
-    invariant start < end or byte_at(ram, end - 1) != 0xff
-    invariant is_tallied(was, start, end, distance, strings)
     decreases start
 
     proof trailer_is_right(was, ram, start, end, distance)

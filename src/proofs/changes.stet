@@ -28,26 +28,11 @@ proof fn free_space_is_unused(was: Space, now: Space) {
     now.span(slot) == was.span(slot) and now.string(slot) == was.string(slot)
   }
 
-  prove every slot in 0..now.descriptors { now.keeps(was, slot) } by {
-    slot_is_kept(was, now, slot)
-  }
-
-  prove every dead in now.garbage { is_marked_dead(now.design, now.ram, dead) }
-  prove every at in now.bottom..now.ram.size {
-    if was.is_live_at(at) { now.is_live_at(at) }
-  }
+  prove every slot in 0..now.descriptors { now.keeps(was, slot) }
 }
 
 spec fn Space.keeps(self, was: Space, slot: Int) -> Bool {
   @span(slot) == was.span(slot) and @string(slot) == was.string(slot) and @is_placed(slot)
-}
-
-// A slot is as it was if nothing has written to its descriptor or its span.
-proof fn slot_is_kept(was: Space, now: Space, slot: Int) {
-  require was.is_placed(slot), now.has_shape_of(was), 0 <= slot, now.bottom <= was.bottom
-  require is_same_between(now.ram, was.ram, 3 * slot, 3 * slot + 3)
-  require is_same_between(now.ram, was.ram, was.span(slot).start, was.span(slot).end)
-  claim now.keeps(was, slot)
 }
 
 // Only these slots' descriptors have been written to, and any trailer that ends at `end`.
@@ -74,21 +59,8 @@ proof fn releasing_keeps_layout(was: Space, now: Space, slot: Int) {
 
   claim now.is_laid_out() and now.changes_only(was, slot)
 
-  slot_is_placed(was, slot)
   prove every other in 0..now.descriptors {
     if other != slot { now.keeps(was, other) }
-  } by {
-    slot_is_kept(was, now, other)
-  }
-
-  prove every span in was.garbage { is_marked_dead(now.design, now.ram, span) }
-  prove is_garbage(now.design, now.ram, now.bottom, now.ram.size, now.garbage)
-  prove every at in now.bottom..now.ram.size {
-    if was.is_live_at(at) { now.is_live_at(at) or dead.has(at) }
-  }
-
-  prove every at in now.bottom..now.ram.size {
-    if covers(was.garbage, at) or dead.has(at) { covers(now.garbage, at) }
   }
 }
 
@@ -103,14 +75,10 @@ proof fn handing_over_keeps_layout(was: Space, now: Space, from: Int, to: Int) {
     slot == from or slot == to or now.string(slot) == was.string(slot)
   }
 
-  slot_is_placed(was, from)
   prove every slot in 0..now.descriptors {
     if slot != from and slot != to { now.keeps(was, slot) }
-  } by {
-    slot_is_kept(was, now, slot)
   }
 
-  prove every span in was.garbage { is_marked_dead(now.design, now.ram, span) }
   prove every at in now.bottom..now.ram.size {
     if was.is_live_at(at) { now.is_live_at(at) }
   }
@@ -121,11 +89,6 @@ spec fn is_litter(design: Design, ram: [u8], from: Int, to: Int, spans: [Span]) 
   from <= to
     and is_garbage(design, ram, from, to, spans)
     and every at in from..to { covers(spans, at) }
-}
-
-proof fn litter_stays(design: Design, was: [u8], ram: [u8], from: Int, to: Int, spans: [Span]) {
-  require is_litter(design, was, from, to, spans), is_same_between(ram, was, from, to)
-  claim is_litter(design, ram, from, to, spans)
 }
 
 proof fn adopting_keeps_layout(was: Space, now: Space, slot: Int, length: Int, abandoned: [Span]) {
@@ -140,16 +103,10 @@ proof fn adopting_keeps_layout(was: Space, now: Space, slot: Int, length: Int, a
   claim now.is_laid_out() and now.changes_only(was, slot)
   claim now.string(slot) == bytes_in(was.ram, now.bottom, now.bottom + length)
 
-  slot_is_placed(was, slot)
   prove every other in 0..now.descriptors {
     if other != slot { now.keeps(was, other) }
-  } by {
-    slot_is_kept(was, now, other)
   }
 
-  litter_stays(now.design, was.ram, now.ram, end, was.bottom, abandoned)
-  prove every span in was.garbage { is_marked_dead(now.design, now.ram, span) }
-  prove is_garbage(now.design, now.ram, now.bottom, now.ram.size, now.garbage)
   prove every at in now.bottom..now.ram.size {
     if was.is_live_at(at) or at < end { now.is_live_at(at) }
   }
@@ -162,8 +119,6 @@ proof fn adopting_keeps_layout(was: Space, now: Space, slot: Int, length: Int, a
 pub proof fn string_has_its_length(space: Space, slot: Int) {
   require space.is_laid_out(), 0 <= slot < space.descriptors
   claim space.string(slot).size == length_in(space.ram, slot) and space.free_bytes() >= 0
-
-  slot_is_placed(space, slot)
 }
 
 pub proof fn live_bytes_differ_at(was: Space, now: Space, slot: Int) {
@@ -184,18 +139,8 @@ pub proof fn same_strings_join_alike(was: Space, now: Space, parts: [Part]) {
   claim now.live_bytes() == was.live_bytes() and now.joined(parts) == was.joined(parts)
   claim every done in 0..parts.size + 1 { now.joined(parts[..done]) == was.joined(parts[..done]) }
   claim every done in 0..parts.size + 1 { now.made_by(parts, done) == was.made_by(parts, done) }
-
-  prove every part in parts { now.meaning(part) == was.meaning(part) }
-
-  sum_same(
-    range_list(0, was.descriptors),
-    slot => footprint(now.design, now.string(slot).size),
-    slot => footprint(was.design, was.string(slot).size),
-  )
 }
 
 pub proof fn designs_join_alike(one: Space, other: Space, parts: [Part]) {
-  claim if one.has_strings_of(other) { one.joined(parts) == other.joined(parts) } by {
-    prove every part in parts { one.meaning(part) == other.meaning(part) }
-  }
+  claim if one.has_strings_of(other) { one.joined(parts) == other.joined(parts) }
 }

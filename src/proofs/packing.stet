@@ -34,24 +34,11 @@ spec fn Space.is_gap(self, from: Int, to: Int) -> Bool {
 proof fn packing_keeps_order(was: Space, low: Int, high: Int) {
   require low <= high
   claim was.packed(low) <= was.packed(high) <= was.ram.size
-
-  sum_le(
-    range_list(0, was.descriptors),
-    slot => was.bytes_if_from(slot, high),
-    slot => was.bytes_if_from(slot, low),
-  )
-  sum_bounds(range_list(0, was.descriptors), slot => was.bytes_if_from(slot, high), 0, 257)
 }
 
 proof fn gap_takes_no_room(was: Space, from: Int, to: Int) {
   require was.is_gap(from, to)
   claim was.packed(from) == was.packed(to)
-
-  sum_same(
-    range_list(0, was.descriptors),
-    slot => was.bytes_if_from(slot, from),
-    slot => was.bytes_if_from(slot, to),
-  )
 }
 
 proof fn string_takes_its_room(was: Space, slot: Int) {
@@ -126,9 +113,6 @@ proof fn nothing_is_packed(was: Space) {
   claim was.is_edge(was.ram.size) and is_packed(was, was.ram, was.ram.size, was.ram.size)
 
   prove every slot in 0..was.descriptors { was.bytes_if_from(slot, was.ram.size) == 0 }
-
-  sum_bounds(range_list(0, was.descriptors), slot => was.bytes_if_from(slot, was.ram.size), 0, 0)
-  prove was.packed(was.ram.size) == was.ram.size
 }
 
 proof fn gap_is_passed(was: Space, ram: [u8], from: Int, to: Int, bottom: Int) {
@@ -136,8 +120,6 @@ proof fn gap_is_passed(was: Space, ram: [u8], from: Int, to: Int, bottom: Int) {
   claim is_packed(was, ram, from, bottom)
 
   gap_takes_no_room(was, from, to)
-  prove is_mended(was, ram, from)
-  prove is_moved(was, ram, from)
 }
 
 proof fn stretch_starts(was: Space, ram: [u8], end: Int, bottom: Int) {
@@ -163,8 +145,6 @@ proof fn descriptor_is_unmended(
   require 0 <= slot < was.descriptors, 0 < was.span(slot).start < start
   claim length_in(ram, slot) == length_in(was.ram, slot) > 0
   claim address_in(ram, slot) == address_in(was.ram, slot) >= was.bottom >= 3 * was.descriptors
-
-  slot_is_placed(was, slot)
 }
 
 proof fn stretch_grows(
@@ -198,7 +178,6 @@ proof fn stretch_grows(
 
   prove is_mended(was, ram, address)
   packed_strings_stay(was, before, ram, end)
-  prove is_moved(was, ram, end)
 }
 
 proof fn packed_strings_stay(was: Space, before: [u8], ram: [u8], end: Int) {
@@ -207,8 +186,6 @@ proof fn packed_strings_stay(was: Space, before: [u8], ram: [u8], end: Int) {
     if was.span(slot).start >= end {
       is_copy(was.ram, was.span(slot), ram, was.packed(was.span(slot).start))
     }
-  } by {
-    packing_keeps_order(was, end, was.span(slot).start)
   }
 }
 
@@ -228,19 +205,8 @@ proof fn stretch_is_packed(
 
   ready_is_inside(was, before, start, end, distance)
   packed_strings_stay(was, before, ram, end)
-  prove every slot in 0..was.descriptors {
-    length_in(ram, slot) == length_in(before, slot)
-      and address_in(ram, slot) == address_in(before, slot)
-  }
 
   prove is_mended(was, ram, start)
-  prove every slot in 0..was.descriptors {
-    if start <= was.span(slot).start < end {
-      is_copy(was.ram, was.span(slot), ram, was.packed(was.span(slot).start))
-    }
-  }
-
-  prove is_moved(was, ram, start)
 }
 
 // The trailer below an edge is a live string's back-link, or has the length of a dead one.
@@ -266,18 +232,6 @@ proof fn trailer_is_right(was: Space, ram: [u8], at: Int, end: Int, distance: In
   ready_is_inside(was, ram, at, end, distance)
   prove is_same_between(ram, was.ram, was.bottom, at)
   prove was.is_live_at(at - 1) or covers(was.garbage, at - 1)
-  if range_list(0, was.descriptors).find_where(slot => was.span(slot).has(at - 1)) is some(slot) {
-    slot_is_placed(was, slot)
-    prove was.owns(slot, at) and word == 3 * slot
-  } else {
-    if was.garbage.find_where(dead => dead.has(at - 1)) is some(i) {
-      prove is_marked_dead(was.design, was.ram, was.garbage[i]) and was.garbage[i].end == at
-      prove was.garbage[i].start == dead_start and byte_at(ram, at - 1) == 0xff
-      prove every j in 0..was.garbage.size {
-        j == i or was.garbage[j].is_apart_from(was.garbage[i])
-      }
-    }
-  }
 }
 
 spec fn are_searches_of(was: Space, next_down: [u16]) -> Bool {
@@ -302,21 +256,6 @@ proof fn searches_are_of_ram(was: Space, next_down: [u16]) {
 
   claim are_searches_of(was, next_down)
     and is_next_down(was.ram, count, was.ram.size, next_down[count])
-
-  prove every slot in 0..count {
-    address_in(was.ram[..3 * count], slot) == address_in(was.ram, slot)
-  }
-}
-
-proof fn owner_is_next_down(was: Space, slot: Int, end: Int) {
-  require was.is_laid_out(), was.owns(slot, end)
-  claim is_next_down(was.ram, was.descriptors, end, slot)
-    and was.is_edge(end)
-    and was.bottom < end
-    and slot != no_string
-
-  slot_is_placed(was, slot)
-  string_takes_its_room(was, slot)
 }
 
 proof fn search_passes_gap(was: Space, ram: [u8], from: Int, bottom: Int, slot: Int) {
@@ -329,17 +268,7 @@ proof fn search_passes_gap(was: Space, ram: [u8], from: Int, bottom: Int, slot: 
   claim length_in(ram, slot) == length_in(was.ram, slot)
     and address_in(ram, slot) == address_in(was.ram, slot)
 
-  slot_is_placed(was, slot)
   gap_is_passed(was, ram, end, from, bottom)
-}
-
-proof fn search_reaches_bottom(was: Space, ram: [u8], from: Int, bottom: Int) {
-  require was.is_laid_out(),
-    is_packed(was, ram, from, bottom),
-    is_next_down(was.ram, was.descriptors, from, no_string)
-  claim was.is_gap(was.bottom, from) and is_packed(was, ram, was.bottom, bottom)
-
-  gap_is_passed(was, ram, was.bottom, from, bottom)
 }
 
 // The slot's string has been packed, and its descriptor says where.
@@ -363,23 +292,11 @@ proof fn slot_is_packed(was: Space, now: Space, slot: Int) {
 
   claim now.has_packed(was, slot)
 
-  slot_is_placed(was, slot)
-  prove length_in(now.ram, slot) == length_in(was.ram, slot)
   if length_in(was.ram, slot) > 0 {
     string_takes_its_room(was, slot)
     packing_keeps_order(was, was.bottom, span.start)
     packing_keeps_order(was, span.start, span.end)
-    prove address_in(now.ram, slot) == was.packed(span.start)
-      and now.bottom == was.packed(was.bottom) >= 0
     prove is_copy(was.ram, span, now.ram, was.packed(span.start))
-    prove byte_at(now.ram, now.span(slot).end - 1) == byte_at(was.ram, span.end - 1)
-    prove if was.design is :linked {
-      byte_at(now.ram, now.span(slot).end - 2) == byte_at(was.ram, span.end - 2)
-    }
-
-    prove every i in 0..length_in(was.ram, slot) {
-      byte_at(now.ram, was.packed(span.start) + i) == byte_at(was.ram, span.start + i)
-    }
   }
 }
 
@@ -392,12 +309,9 @@ proof fn packing_leaves_no_gap(was: Space, now: Space, from: Int, at: Int) {
   decreases was.ram.size - from
   claim now.is_live_at(at)
 
-  nothing_is_packed(was)
-  prove was.packed(was.ram.size) == was.ram.size
   if range_list(0, was.descriptors)
         .find_where(slot => length_in(was.ram, slot) > 0 and was.span(slot).start == from)
       is some(slot) {
-    slot_is_placed(was, slot)
     if not now.span(slot).has(at) { packing_leaves_no_gap(was, now, was.span(slot).end, at) }
   } else {
     gap_takes_no_room(was, from, from + 1)
@@ -424,8 +338,6 @@ proof fn packing_keeps_layout(was: Space, now: Space) {
   claim now.is_laid_out() and now.bottom == now.ram.size - was.live_bytes()
   claim every slot in 0..now.descriptors { now.string(slot) == was.string(slot) }
 
-  nothing_is_packed(was)
-  prove now.bottom == was.packed(was.bottom) and was.bottom <= now.bottom <= now.ram.size
   prove every slot in 0..now.descriptors { now.has_packed(was, slot) } by {
     slot_is_packed(was, now, slot)
   }
@@ -444,13 +356,5 @@ proof fn packing_keeps_layout(was: Space, now: Space) {
 
   prove every slot in 0..was.descriptors {
     was.bytes_if_from(slot, was.bottom) == footprint(was.design, was.string(slot).size)
-  } by {
-    slot_is_placed(was, slot)
   }
-
-  sum_same(
-    range_list(0, was.descriptors),
-    slot => was.bytes_if_from(slot, was.bottom),
-    slot => footprint(was.design, was.string(slot).size),
-  )
 }

@@ -20,18 +20,6 @@ spec fn best_of(addresses: [u16], from: Int, to: Int, limit: Int, before: Int) -
   max(best_of(addresses, from, to - 1, limit, before), rank(addresses.get(to - 1) else 0, limit))
 }
 
-proof fn best_is_seen(addresses: [u16], from: Int, to: Int, limit: Int, before: Int) {
-  spec best = best_of(addresses, from, to, limit, before)
-
-  require 0 <= from <= to <= addresses.size
-  decreases to - from
-
-  claim best >= before and every at in from..to { rank(addresses[at], limit) <= best }
-  claim best == before or any at in from..to { rank(addresses[at], limit) == best }
-
-  if from < to { best_is_seen(addresses, from, to - 1, limit, before) }
-}
-
 // After this many steps, lane k has seen no better rank than `best`, and saw that in the block.
 spec fn has_scanned(
   addresses: [u16],
@@ -67,8 +55,6 @@ proof fn block_is_scanned(
   require block <= end <= block + block_steps, end + k <= addresses.size
 
   claim has_scanned(addresses, k, end, limit, best, if best != before { block } else { noted })
-
-  best_is_seen(addresses, block + k, end + k, limit, before)
 }
 
 spec fn is_highest(addresses: [u16], limit: Int, highest: Int) -> Bool {
@@ -86,15 +72,6 @@ spec fn is_located(addresses: [u16], limit: Int, address: Int, from: Int) -> Boo
         and any at in from..from + block_steps { addresses[at] == address }))
 }
 
-proof fn lane_locates(addresses: [u16], k: Int, limit: u16, best: u16, block: u16) {
-  spec address = best +% limit
-
-  require has_margins(addresses), k < lanes
-  require has_scanned(addresses, k, addresses.size - lanes - block_steps, limit, best, block)
-
-  claim is_located(addresses, limit, if address < limit { address } else { 0 }, block + k)
-}
-
 // This is `is_next_down`, of a list of addresses with its margins.
 spec fn is_found(addresses: [u16], limit: Int, owner: Int) -> Bool {
   opaque
@@ -103,14 +80,4 @@ spec fn is_found(addresses: [u16], limit: Int, owner: Int) -> Bool {
   addresses.get(lanes + owner) is some(address)
     and address > 0
     and is_highest(addresses, limit, address)
-}
-
-proof fn found_in_table(table: [u8], addresses: [u16], limit: Int, owner: Int) {
-  spec count = table.size / descriptor_bytes
-
-  require addresses.size == lanes + count + lanes + block_steps, has_margins(addresses)
-  require every slot in 0..count { addresses[lanes + slot] == address_in(table, slot) }
-  require is_found(addresses, limit, owner)
-
-  claim is_next_down(table, count, limit, owner)
 }

@@ -46,10 +46,6 @@ proof fn building_goes_on(
   require is_marked_dead(design, ram, Span { start, end: address })
 
   claim is_built(design, ram, start, longer, bottom, more)
-
-  litter_stays(design, before, ram, address + footprint(design, length), bottom, abandoned)
-  prove is_garbage(design, ram, address, bottom, more)
-  prove every at in address..bottom { covers(more, at) }
 }
 
 pub proof fn one_more_part(space: Space, parts: [Part], done: Int) {

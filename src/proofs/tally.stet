@@ -61,7 +61,6 @@ proof fn nothing_is_tallied(was: Space) {
 
   claim was.dead_from(top) == 0 and every tally: Tally { was.tally(tally, top) == 0 }
 
-  sum_bounds(was.garbage, dead => if dead.start >= top { 1 } else { 0 }, 0, 0)
   prove every tally: Tally { was.tally(tally, top) == 0 } by {
     sum_bounds(range_list(0, was.descriptors), slot => was.share_of(tally, slot, top), 0, 0)
   }
@@ -69,28 +68,12 @@ proof fn nothing_is_tallied(was: Space) {
 
 proof fn gap_is_not_tallied(was: Space, from: Int, to: Int) {
   require was.is_gap(from, to)
-  claim every tally: Tally { was.tally(tally, from) == was.tally(tally, to) } by {
-    sum_same(
-      range_list(0, was.descriptors),
-      slot => was.share_of(tally, slot, from),
-      slot => was.share_of(tally, slot, to),
-    )
-  }
+  claim every tally: Tally { was.tally(tally, from) == was.tally(tally, to) }
 }
 
 proof fn dead_string_is_tallied(was: Space, span: Span) {
   require was.is_laid_out(), was.garbage.has(span)
   claim was.dead_from(span.start) == was.dead_from(span.end) + 1
-
-  if was.garbage.find(span) is some(at) {
-    prove every i in 0..was.garbage.size { i == at or was.garbage[i].is_apart_from(span) }
-    sum_differs_at(
-      was.garbage,
-      at,
-      dead => if dead.start >= span.start { 1 } else { 0 },
-      dead => if dead.start >= span.end { 1 } else { 0 },
-    )
-  }
 }
 
 proof fn tally_grows(
@@ -110,7 +93,6 @@ proof fn tally_grows(
   claim is_tallied(was, address, end, distance, strings + 1)
 
   string_takes_its_room(was, slot)
-  prove was.packed(address) == address + distance
   prove every other in 0..was.descriptors {
     other == slot or was.span(other).is_apart_from(was.span(slot))
   }
@@ -131,7 +113,6 @@ proof fn tally_grows(
     dead => if dead.start >= address { 1 } else { 0 },
     dead => if dead.start >= start { 1 } else { 0 },
   )
-  prove was.dead_from(address) == was.dead_from(start)
 }
 
 proof fn tally_is_complete(was: Space, now: Space) {
@@ -144,13 +125,9 @@ proof fn tally_is_complete(was: Space, now: Space) {
   claim was.tally(:moves, was.bottom) == slots.count(slot => now.bytes_moved(was, slot) > 0)
   claim was.tally(:moved_bytes, was.bottom) == slots.sum(slot => now.bytes_moved(was, slot))
 
-  sum_bounds(was.garbage, dead => if dead.start >= was.bottom { 1 } else { 0 }, 1, 1)
   prove every slot in 0..was.descriptors {
     was.share_of(:strings, slot, was.bottom) == min(length_in(was.ram, slot), 1)
       and was.share_of(:moves, slot, was.bottom) == min(now.bytes_moved(was, slot), 1)
       and was.share_of(:moved_bytes, slot, was.bottom) == now.bytes_moved(was, slot)
-  } by {
-    slot_is_placed(was, slot)
-    slot_is_packed(was, now, slot)
   }
 }
