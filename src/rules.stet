@@ -31,70 +31,6 @@ pub spec fn Space.meaning(self, part: Part) -> [u8] {
 // The bytes of all the parts, one after another.
 pub spec fn Space.joined(self, parts: [Part]) -> [u8] { parts.flat_map(part => @meaning(part)) }
 
-// Each part that isn't empty makes a new string. These are the lengths of those strings.
-pub spec fn Space.made_by(self, parts: [Part], count: Int) -> [Int] {
-  require 0 <= count <= parts.size
-
-  if count == 0 { return [] }
-  earlier = @made_by(parts, count - 1)
-  if @meaning(parts[count - 1]).is_empty() {
-    earlier
-  } else {
-    earlier + [@joined(parts[..count]).size]
-  }
-}
-
-// The trailers that are written to link or to unlink a string of this length.
-pub spec fn trailers_for(design: Design, length: Int) -> Int {
-  if design is :linked and length > 0 { 1 } else { 0 }
-}
-
-// What a LET costs, apart from any collections, whichever way it's run. Each new string is copied,
-// linked, and then either relinked or marked as dead. So is the variable's old one.
-pub spec fn Space.is_cost_of_let(
-  self,
-  variable: Int,
-  parts: [Part],
-  before: Work,
-  after: Work,
-) -> Bool {
-  made = @made_by(parts, parts.size)
-  trailers = if @design is :linked { 2 * made.size + min(@string(variable).size, 1) } else { 0 }
-  after.has_added(before, joins: parts.size, bytes: made.sum(), trailers: trailers)
-}
-
-// The free space that the joins of the first `count` parts use up.
-pub spec fn Space.room_for(self, parts: [Part], count: Int) -> Int {
-  require 0 <= count <= parts.size
-
-  made = @made_by(parts, count)
-  made.sum() + if @design is :linked { 2 * made.size } else { 0 }
-}
-
-// The steps that the Sibyl-79 takes, a string at a time, to collect `was` and leave this.
-pub spec fn Space.steps_to_collect(self, was: Space, step: Step) -> Int {
-  slots = range_list(0, @descriptors)
-  live = slots.count(slot => length_in(was.ram, slot) > 0)
-  is_linked = @design is :linked
-  match step {
-    :start_collection => 1
-    :start_search => if is_linked { 0 } else { live + 1 }
-    :read_descriptor => if is_linked { live } else { (live + 1) * @descriptors }
-    :read_trailer => if is_linked { live + was.garbage.size } else { 0 }
-    :move_string => slots.count(slot => @bytes_moved(was, slot) > 0)
-    :copy_byte => slots.sum(slot => @bytes_moved(was, slot))
-    :start_join | :write_trailer => 0
-  }
-}
-
-spec fn Space.bytes_moved(self, was: Space, slot: Int) -> Int {
-  if address_in(@ram, slot) == address_in(was.ram, slot) {
-    0
-  } else {
-    footprint(@design, length_in(was.ram, slot))
-  }
-}
-
 pub spec fn Space.has_part(self, part: Part) -> Bool {
   match part {
     :literal(listing, length) => length <= listing.size
