@@ -57,20 +57,47 @@ side by side, in vector lanes and on every core, and runs the two machines at th
 src/layout.stet has the memory map, src/cycles.stet the prices, and src/words.stet the prophecies.
 
 ## How far to trust it
-**Proved:** a trailer's 16-bit encoding reads back as it was written, so no back-link looks like a
-dead marker. Recording a pause keeps the count, the total and the longest pause right. The
-collectors themselves aren't proved.
+**Proved,** for both machines, any size of RAM and any LET, in the tuned code that really runs:
+- A collection changes no live string, even one that's halfway through a join. It frees all the
+  garbage, and it always ends.
+- After every join, hand-over, release, collection and LET, each live string's back-link leads to
+  its own descriptor, no two strings overlap, and all else in the used space is a dead string. With
+  links, that's marked as dead, and no back-link looks like a dead marker.
+- A LET that succeeds gives its variable the joined parts, and changes no other. The short LET's
+  copies of 64 bytes only ever spill into free space.
+- A LET that fails changes no string. It only runs out of space if the live strings leave no room
+  for one of its joins, and a machine stops for no other reason.
+- So the same statements leave the same strings on both machines, until one runs out.
+- Each of the old collector's vector searches finds the highest string below its limit.
+- A collection counts the steps that it would take a string at a time. A LET that succeeds counts
+  the same steps and uses the same room by its short path as by its long one. Recording a pause
+  keeps the count, the total and the longest pause right.
+- The counts of live strings, text bytes and link bytes are those of the descriptors in RAM.
+
+The main claims are on `Machine`, `Machine.let`, `Space.collect` and `Run.step`. src/rules.stet and
+src/costs.stet define their terms, and src/proofs/ has the lemmas.
+
+**Where the proofs stop:**
+- They're about calls that return. The collectors, joins, hand-overs, releases and the short LET
+  are proved not to panic on valid arguments, unless a work counter overflows. The code around them
+  isn't, and a LET that names a variable or a literal that isn't there panics.
+- Once nobody is watching, each machine has its own copy of the teller. That the two copies make the
+  same statements is only tested.
+- The counts are proved to be right, but not that this program does all the reading that it counts.
+  That takes a look at `scan` in src/search.stet.
+- A short LET that always gave up would be right, but slow. That it takes short strings is tested.
 
 **Checked on every run,** against the teller's own record of her variables: each line that either
 machine prints, and each string that it holds when it finishes or runs out of space. At that point
-every back-link is checked too. A difference would be a panic.
+an audit checks every back-link too. A difference would be a panic. It's proved that a print
+statement compares its line, that finishing and running out compare the strings, and that no machine
+is reported without its audit. Tests spoil a machine, to see that each of those checks can fail.
 
-**Tested,** on generated programs against simple models:
-- A collection changes no live string, even in the middle of a join, and frees all the garbage.
-- After every step, each live back-link leads to the descriptor that owns it.
-- A machine runs out only when its live strings leave no room, and then no variable has changed.
-- Less room may cut a session short, but never changes a fortune.
-- The tuned collectors, LET, teller and audit agree with plain versions of them, cycles included.
+**Only tested:**
+- The teller and the audit agree with plain versions of them, and a collection passes the audit.
+- A session passes every statement to the machines, and less room never changes a fortune.
+- Each collection's work reaches the report, at prices that match formulas worked out by hand.
+- The report's wording and figures, its message for running out, and the exit codes.
 
-The collectors' cycle counts are tested against formulas worked out by hand. The scripts in test/
+The proved code is also tested against plain models, on generated programs. The scripts in test/
 run the built program with all of RAM in use, and on one, two and four cores.
