@@ -34,6 +34,18 @@ test "--transcript prints every visitor, and the same summary" with scenarios {
   })
 }
 
+test "a statement that collects twice is shown with both of its pauses" with scenarios {
+  with_tool(() => {
+    output = run_command("--cards 100 --space 510").stdout
+    expect output.contains("by the clock                    171 ms")
+    expect output.contains(
+      "      . . . old search: frozen for 168 ms . . .\n"
+        + "      . . . old search: frozen for 171 ms . . .\n"
+        + "      . . . old search: out of string space . . .\n"
+    )
+  })
+}
+
 test "a session that never fills the space says so" with scenarios {
   with_tool(() => {
     result = run_command("--cards 1 --visitors 0")
