@@ -17,9 +17,11 @@ fn events_of(scenes: [Scene]) -> List<Event> { scenes.flat_map(scene => scene.ev
 
 fn words_of(scenes: [Scene]) -> List<Event> { events_of(scenes).filter(event => event is :line(_)) }
 
-fn cycles_paused(scenes: [Scene], design: Design) -> Int {
-  events_of(scenes)
-    .sum(event => if event is :pause(who, cycles) and who == design { cycles } else { 0 })
+fn pauses_of(scenes: [Scene], design: Design) -> List<Int> {
+  events_of(scenes).filter_map(event => match event {
+    :pause(who, cycles) if who == design => some(cycles)
+    else => none
+  })
 }
 
 type FewCards = Int where 1 <= it <= 12
@@ -46,6 +48,20 @@ test "less room may cut a session short, but never changes what's said" (
 
   // Links can only cost room.
   expect outcome.linked.fortunes_told <= outcome.searched.fortunes_told
+}
+
+test "a machine's figures are the count, the total and the longest of the pauses that are shown" (
+  cards: FewCards,
+  space_bytes: Room,
+  seed: Int,
+) {
+  (scenes, outcome) = scenes_of(Setup { cards, space_bytes, visitors: 2, seed })
+  for side in [outcome.searched, outcome.linked] {
+    shown = pauses_of(scenes, side.machine.space.design)
+    figures = side.machine.pauses
+    expect figures.longest.cycles() == (shown.max() else 0)
+    expect figures.count == shown.size and figures.total_cycles == shown.sum()
+  }
 }
 
 type FewScenes = Int where 1 <= it <= 5
@@ -77,8 +93,8 @@ test "with enough room both machines finish, and every pause is in some scene" {
   expect outcome.linked.machine.pauses.count > outcome.searched.machine.pauses.count > 20
 
   expect words_of(scenes).size == 1 + 20 * 6
-  expect cycles_paused(scenes, :searched) == outcome.searched.machine.pauses.total_cycles
-  expect cycles_paused(scenes, :linked) == outcome.linked.machine.pauses.total_cycles
+  expect pauses_of(scenes, :searched).sum() == outcome.searched.machine.pauses.total_cycles
+  expect pauses_of(scenes, :linked).sum() == outcome.linked.machine.pauses.total_cycles
 }
 
 test "the old machine carries on when only the links don't fit" {
