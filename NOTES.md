@@ -29,8 +29,8 @@
 - An empty string takes no space and has no link. A string has at most 255 bytes.
 - A collection only starts when a new string doesn't fit. A string that's already in place isn't
   copied, on either machine.
-- Pauses while the cards are being named count in the report. In a transcript, the collections of
-  one statement are shown as one pause.
+- Pauses while the cards are being named count in the report. A pause is one collection, in a
+  transcript as in the figures, so one statement may cause several.
 - Only string work costs cycles. Printing and picking random numbers are free.
 - The same options always print the same report, on any number of cores. Times and averages are
   rounded down.

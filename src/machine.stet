@@ -10,6 +10,7 @@ pub type Pauses {
   pub readonly count: Size = 0,
   pub readonly total_cycles: Int = 0,
   pub readonly longest: Work = Work(),
+  pub readonly latest: List<Int> = [],  // The cycles of each one that the latest LET caused.
 }
 
 pub type Machine {
@@ -60,12 +61,18 @@ pub fn Machine.let(edit self, variable: Slot, parts: [Part]) {
     room = was.room_for(parts, parts.size)
     was.is_cost_of_let(variable, parts, old @other_work, @other_work)
       and if room <= was.free_bytes() {
-        @pauses == old @pauses and @space.free_bytes() == was.free_bytes() - room
+        @pauses == Pauses { ..old @pauses, latest: [] }
+          and @space.free_bytes() == was.free_bytes() - room
       } else {
         @pauses.count > old @pauses.count
       }
   }
 
+  // The pauses that it lists are just those that it adds to the figures.
+  claim @pauses.count == old @pauses.count + @pauses.latest.size
+  claim @pauses.total_cycles == old @pauses.total_cycles + @pauses.latest.sum()
+
+  @pauses.latest.clear()
   if not @space.try_short_let(variable, parts, edit @other_work) {
     proof space.same_strings_join_alike(was, @space, parts)
     @let_join_by_join(variable, parts)
@@ -173,9 +180,11 @@ fn join_making_room(edit ram: Space, slot: Slot, part: Part, edit pauses: Pauses
 
 fn Pauses.record(edit self, pause: Work) {
   claim @count == old @count + 1 and @total_cycles == old @total_cycles + pause.cycles()
+  claim @latest == old @latest + [pause.cycles()]
   claim @longest.cycles() == max((old @longest).cycles(), pause.cycles())
 
   @count += 1
+  @latest.push(pause.cycles())
   @total_cycles += pause.cycles()
   if pause.cycles() > @longest.cycles() { @longest = pause }
 }

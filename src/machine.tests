@@ -140,6 +140,7 @@ fn check_short_lets(design: Design, room: Size, statements: Size, seed: Int) {
 
     target = rng.below(4)
     var expected: Error? = none, actual: Error? = none
+    plain.pauses.latest.clear()
     plain.let_join_by_join(target, parts) catch e { expected = e }
     machine.let(target, parts) catch e { actual = e }
     expect actual == expected and machine.space.is_sound()

@@ -13,7 +13,7 @@ pub data Setup { cards: Cards, space_bytes: Size, visitors: Size, seed: Int }
 
 pub type Stage = dealing | reading(visitor: Size)
 
-// A pause is all the collecting that one statement caused.
+// A pause is one collection.
 pub type Event = line(Text) | pause(Design, cycles: Int) | out_of_space(Design)
 
 pub data Scene { stage: Stage, events: List<Event> }
@@ -129,10 +129,13 @@ fn Run.finish(edit self, edit fortune_teller: Teller, visitors: Size) {
 fn Run.step_in_scene(edit self, statement: Statement, expected: Expected, edit scene: Scene) {
   if not @is_running() { return }
 
-  cycles_before = @machine.pauses.total_cycles
   @step(statement, expected, scene.stage)
-  cycles = @machine.pauses.total_cycles - cycles_before
-  if cycles > 0 { scene.events.push(:pause(@machine.space.design, cycles)) }
+  if statement is :let(_, _) {
+    for cycles in @machine.pauses.latest {
+      scene.events.push(:pause(@machine.space.design, cycles))
+    }
+  }
+
   if not @is_running() { scene.events.push(:out_of_space(@machine.space.design)) }
 }
 
