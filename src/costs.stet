@@ -34,12 +34,53 @@ pub spec fn Space.is_cost_of_let(
   after.has_added(before, joins: parts.size, bytes: made.sum(), trailers: trailers)
 }
 
+// What a LET costs if it runs out after `done` joins. The next one is started, and each string that
+// was made is linked and then marked as dead.
+pub spec fn Space.is_cost_of_running_out(
+  self,
+  parts: [Part],
+  done: Int,
+  before: Work,
+  after: Work,
+) -> Bool {
+  require 0 <= done < parts.size
+
+  made = @made_by(parts, done)
+  trailers = if @design is :linked { 2 * made.size } else { 0 }
+  after.has_added(before, joins: done + 1, bytes: made.sum(), trailers: trailers)
+}
+
 // The free space that the joins of the first `count` parts use up.
 pub spec fn Space.room_for(self, parts: [Part], count: Int) -> Int {
   require 0 <= count <= parts.size
 
   made = @made_by(parts, count)
   made.sum() + if @design is :linked { 2 * made.size } else { 0 }
+}
+
+pub spec data Progress { collections: Int, free_bytes: Int }
+
+// Where a LET stands after `count` joins. A join collects once if its string doesn't fit, which
+// leaves only the variables and the string so far.
+pub spec fn Space.after_joins(self, parts: [Part], count: Int) -> Progress {
+  require 0 <= count <= parts.size
+
+  if count == 0 {
+    return Progress { collections: 0, free_bytes: @free_bytes() }
+  }
+
+  earlier = @after_joins(parts, count - 1)
+  if @meaning(parts[count - 1]).is_empty() { return earlier }
+  next = footprint(@design, @joined(parts[..count]).size)
+  if next <= earlier.free_bytes {
+    return Progress { ..earlier, free_bytes: earlier.free_bytes - next }
+  }
+
+  so_far = footprint(@design, @joined(parts[..count - 1]).size)
+  Progress {
+    collections: earlier.collections + 1,
+    free_bytes: @capacity() - @live_bytes() - so_far - next,
+  }
 }
 
 // The steps that the Sibyl-79 takes, a string at a time, to collect `was` and leave this.

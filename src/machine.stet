@@ -68,13 +68,33 @@ pub fn Machine.let(edit self, variable: Slot, parts: [Part]) {
       }
   }
 
+  // It counts one collection for each join that doesn't fit, and no work beyond where it runs out.
+  claim if succeeds {
+    @pauses.latest.size == was.after_joins(parts, parts.size).collections
+  }
+
+  claim if fails :out_of_space {
+    any done in 0..parts.size {
+      lacks_room(was, parts, done)
+        and @pauses.latest.size == was.after_joins(parts, done + 1).collections
+        and was.is_cost_of_running_out(parts, done, old @other_work, @other_work)
+    }
+  }
+
   // The pauses that it lists are just those that it adds to the figures.
   claim @pauses.count == old @pauses.count + @pauses.latest.size
   claim @pauses.total_cycles == old @pauses.total_cycles + @pauses.latest.sum()
 
+  proof space.joins_that_fit_never_collect(was, parts, parts.size)
   @pauses.latest.clear()
   if not @space.try_short_let(variable, parts, edit @other_work) {
     proof space.same_strings_join_alike(was, @space, parts)
+    prove every done in 0..parts.size + 1 {
+      @space.after_joins(parts, done) == was.after_joins(parts, done)
+    } by {
+      space.same_room_collects_alike(was, @space, parts, done)
+    }
+
     @let_join_by_join(variable, parts)
   }
 }
@@ -89,13 +109,38 @@ pub spec fn lacks_room(was: Space, parts: [Part], done: Int) -> Bool {
 }
 
 fn Machine.let_join_by_join(edit self, variable: Slot, parts: [Part]) {
+  spec was = old @space
   require parts.all(part => part is not :string(slot) or slot < @variables())
   proved require variable < @variables()
-  claim if fails :out_of_space {
-    any done in 0..parts.size { lacks_room(old @space, parts, done) }
+  proved require @pauses.latest.is_empty()
+
+  // These are `let`'s claims, for this path.
+  claim if succeeds {
+    room = was.room_for(parts, parts.size)
+    @space.string(variable) == was.joined(parts)
+      and @space.changes_only(was, variable)
+      and was.is_cost_of_let(variable, parts, old @other_work, @other_work)
+      and @pauses.latest.size == was.after_joins(parts, parts.size).collections
+      and if room <= was.free_bytes() {
+        @pauses == old @pauses and @space.free_bytes() == was.free_bytes() - room
+      } else {
+        @pauses.count > old @pauses.count
+      }
   }
 
-  spec was = @space
+  claim if fails { @space.changes_nothing(was) }
+  claim if fails :string_too_long { was.joined(parts).size > 255 }
+  claim if fails :out_of_space {
+    any done in 0..parts.size {
+      lacks_room(was, parts, done)
+        and @pauses.latest.size == was.after_joins(parts, done + 1).collections
+        and was.is_cost_of_running_out(parts, done, old @other_work, @other_work)
+    }
+  }
+
+  claim @pauses.count == old @pauses.count + @pauses.latest.size
+  claim @pauses.total_cycles == old @pauses.total_cycles + @pauses.latest.sum()
+
   proof space.string_has_its_length(was, variable)
   scratch: Slot = @variables()
   for done, part in parts {
@@ -118,6 +163,11 @@ fn Machine.let_join_by_join(edit self, variable: Slot, parts: [Part]) {
       @pauses.count > old @pauses.count
     }
 
+    invariant @pauses.latest.size == was.after_joins(parts, done).collections
+    invariant @space.free_bytes() == was.after_joins(parts, done).free_bytes
+    invariant @pauses.count == old @pauses.count + @pauses.latest.size
+    invariant @pauses.total_cycles == old @pauses.total_cycles + @pauses.latest.sum()
+
     proof space.one_more_part(was, parts, done)
     proof space.live_bytes_differ_at(was, @space, scratch)
     prove @space.meaning(part) == was.meaning(part)
@@ -125,6 +175,9 @@ fn Machine.let_join_by_join(edit self, variable: Slot, parts: [Part]) {
       prove e is :string_too_long or lacks_room(was, parts, done)
       prove was.joined(parts[..done + 1]).size <= was.joined(parts).size
       @space.release(scratch, edit @other_work)
+      prove e is :string_too_long
+        or @pauses.latest.size == was.after_joins(parts, done + 1).collections
+      prove was.is_cost_of_running_out(parts, done, old @other_work, @other_work)
       fail e
     }
   }
@@ -158,13 +211,24 @@ fn join_making_room(edit ram: Space, slot: Slot, part: Part, edit pauses: Pauses
     )
   }
 
+  claim if fails { work.has_added(old work, joins: 1, bytes: 0, trailers: 0) }
+
+  spec needed = footprint((old ram).design, made)
+  spec collects = made <= 255 and needed > (old ram).free_bytes()
+  claim if fails :out_of_space { collects }
   claim if succeeds {
-    left = (old ram).free_bytes() - footprint(ram.design, made)
-    if left >= 0 {
-      pauses == old pauses and ram.free_bytes() == left
-    } else {
-      pauses.count > old pauses.count
-    }
+    made <= 255
+      and ram.free_bytes() + needed
+        == if collects { ram.capacity() - (old ram).live_bytes() } else { (old ram).free_bytes() }
+  }
+
+  claim if collects {
+    pauses.count == old pauses.count + 1
+      and pauses.latest.size == old pauses.latest.size + 1
+      and pauses.total_cycles - old pauses.total_cycles
+        == pauses.latest.sum() - (old pauses.latest).sum()
+  } else {
+    pauses == old pauses
   }
 
   proof space.string_has_its_length(ram, slot)
