@@ -111,8 +111,12 @@ pub spec fn lacks_room(was: Space, parts: [Part], done: Int) -> Bool {
 fn Machine.let_join_by_join(edit self, variable: Slot, parts: [Part]) {
   spec was = old @space
   require parts.all(part => part is not :string(slot) or slot < @variables())
+  require parts.all(part => part is not :literal(listing, length) or length <= listing.size)
   proved require variable < @variables()
   proved require @pauses.latest.is_empty()
+
+  // Only a count of steps, cycles or pauses could overflow.
+  claim never panics except [Work.add, Work.cycles, prelude.Slice.sum, Pauses.record]
 
   // These are `let`'s claims, for this path.
   claim if succeeds {
