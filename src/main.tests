@@ -24,6 +24,37 @@ test "running out of space is reported for each machine, and exits with 1" with 
   })
 }
 
+test "running out in a reading is reported for the right machine and visitor" with scenarios {
+  with_tool(() => {
+    result = run_command("--cards 12 --space 290 --visitors 14 --seed 1 --transcript")
+    expect result.exit_code == 1
+    expect result.stdout.lines().last_items(4) == [
+      "?OUT OF STRING SPACE (back-links) during visitor 13's reading.",
+      "That machine stopped there, so its figures cover only part of the session.",
+      "Both machines told the same 12 fortunes.",
+      "Checked: every live string is intact, and every back-link leads to its owner.",
+    ]
+
+    stops = result.stdout.split_text("\n\n").filter(scene => scene.contains("out of string space"))
+    expect stops.size == 1 and stops[0].starts_with("Visitor 13:\n")
+    expect stops[0].contains(". . . back-links: out of string space . . .")
+  })
+}
+
+test "--seed picks the fortunes, and the last is shown if none froze" with scenarios {
+  seed = each(-1, 0, 7)
+  var scenes = List<Scene>()
+  _ = session.run(Setup { cards: 3, space_bytes: 4000, visitors: 2, seed }, scene => {
+    scenes.push(scene)
+    :more
+  })
+
+  with_tool(() => {
+    output = run_command("--cards 3 --space 4000 --visitors 2 --seed {seed}").stdout
+    expect output.contains("seed {seed}.\n\n{report.transcript(scenes[2])}\n\n")
+  })
+}
+
 test "--transcript prints every visitor, and the same summary" with scenarios {
   with_tool(() => {
     output = run_command("--cards 100 --space 2000 --visitors 5 --transcript").stdout
