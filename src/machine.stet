@@ -91,8 +91,6 @@ pub fn Machine.let(edit self, variable: Slot, parts: [Part]) {
     proof space.same_strings_join_alike(was, @space, parts)
     prove every done in 0..parts.size + 1 {
       @space.after_joins(parts, done) == was.after_joins(parts, done)
-    } by {
-      space.same_room_collects_alike(was, @space, parts, done)
     }
 
     @let_join_by_join(variable, parts)

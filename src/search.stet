@@ -150,6 +150,7 @@ inline fn search_all(addresses: [u16], edit searches: [u16]) {
 
   if searches.size < min_shared_searches {
     for first in 0..searches.size by group_searches {
+      // The groups that are left still hold their limits.
       invariant every at in first..searches.size { searches[at] == (old searches)[at] }
 
       search_group(addresses, edit searches[first..first + group_searches])
@@ -204,6 +205,7 @@ simd fn search_group(addresses: [u16], edit searches: [u16]) {
   }
 
   for search, address in found {
+    // The limits so far have been replaced by their answers.
     invariant every at in 0..search { is_found(addresses, (old searches)[at], searches[at]) }
 
     searches[search] = owner_of(addresses, address, read_from[search], proof_only(searches[search]))

@@ -88,21 +88,10 @@ inline fn build_short(
     end = address - trailer
     if end - short_bytes < floor { return none }
 
-    spec before = ram
     added = try write_part(edit ram, part, end, descriptors, was)
     if not 0 < added <= short_bytes - length { return none }
     if length > 0 { copy_short(edit ram, address + length, end - added) }
     if trailer > 0 { ram.store_le16(end, Trailer.dead(u8(length + added)).word()) }
-    proof building_goes_on(
-      was.design,
-      before,
-      ram,
-      address,
-      length,
-      bottom,
-      abandoned,
-      length + added,
-    )
     spec abandoned = with_span(abandoned, address, footprint(was.design, length))
     length += added
     copied += length

@@ -106,14 +106,6 @@ proof fn adopting_keeps_layout(was: Space, now: Space, slot: Int, length: Int, a
   prove every other in 0..now.descriptors {
     if other != slot { now.keeps(was, other) }
   }
-
-  prove every at in now.bottom..now.ram.size {
-    if was.is_live_at(at) or at < end { now.is_live_at(at) }
-  }
-
-  prove every at in now.bottom..now.ram.size {
-    if covers(was.garbage, at) or covers(abandoned, at) { covers(now.garbage, at) }
-  }
 }
 
 pub proof fn string_has_its_length(space: Space, slot: Int) {
@@ -141,17 +133,6 @@ pub proof fn same_strings_join_alike(was: Space, now: Space, parts: [Part]) {
   claim every done in 0..parts.size + 1 { now.made_by(parts, done) == was.made_by(parts, done) }
 }
 
-pub proof fn same_room_collects_alike(was: Space, now: Space, parts: [Part], count: Int) {
-  require now.changes_nothing(was), now.free_bytes() == was.free_bytes(), 0 <= count <= parts.size
-  claim now.after_joins(parts, count) == was.after_joins(parts, count)
-
-  same_strings_join_alike(was, now, parts)
-  if count > 0 {
-    same_room_collects_alike(was, now, parts, count - 1)
-    prove now.meaning(parts[count - 1]) == was.meaning(parts[count - 1])
-  }
-}
-
 pub proof fn joins_that_fit_never_collect(was: Space, parts: [Part], count: Int) {
   require 0 <= count <= parts.size
   claim was.after_joins(parts, count).collections >= 0
@@ -160,10 +141,7 @@ pub proof fn joins_that_fit_never_collect(was: Space, parts: [Part], count: Int)
       == Progress { collections: 0, free_bytes: was.free_bytes() - was.room_for(parts, count) }
   }
 
-  if count > 0 {
-    joins_that_fit_never_collect(was, parts, count - 1)
-    one_more_part(was, parts, count - 1)
-  }
+  if count > 0 { joins_that_fit_never_collect(was, parts, count - 1) }
 }
 
 pub proof fn designs_join_alike(one: Space, other: Space, parts: [Part]) {

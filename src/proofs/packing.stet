@@ -111,8 +111,6 @@ proof fn nothing_is_packed(was: Space) {
   require was.is_laid_out()
   claim 3 * was.descriptors <= was.bottom <= was.ram.size <= 0xff00
   claim was.is_edge(was.ram.size) and is_packed(was, was.ram, was.ram.size, was.ram.size)
-
-  prove every slot in 0..was.descriptors { was.bytes_if_from(slot, was.ram.size) == 0 }
 }
 
 proof fn gap_is_passed(was: Space, ram: [u8], from: Int, to: Int, bottom: Int) {
@@ -229,8 +227,6 @@ proof fn trailer_is_right(was: Space, ram: [u8], at: Int, end: Int, distance: In
     word % 3 == 0 and was.owns(word / 3, at) and was.span(word / 3).start > 0
   }
 
-  ready_is_inside(was, ram, at, end, distance)
-  prove is_same_between(ram, was.ram, was.bottom, at)
   prove was.is_live_at(at - 1) or covers(was.garbage, at - 1)
 }
 

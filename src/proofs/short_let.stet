@@ -27,27 +27,6 @@ spec fn with_span(spans: [Span], start: Int, size: Int) -> [Span] {
   if size == 0 { spans } else { spans + [Span { start, end: start + size }] }
 }
 
-proof fn building_goes_on(
-  design: Design,
-  before: [u8],
-  ram: [u8],
-  address: Int,
-  length: Int,
-  bottom: Int,
-  abandoned: [Span],
-  longer: Int,
-) {
-  spec start = address - footprint(design, longer)
-  spec more = with_span(abandoned, address, footprint(design, length))
-
-  require length >= 0,
-    is_built(design, before, address, length, bottom, abandoned),
-    is_same_between(ram, before, address, bottom)
-  require is_marked_dead(design, ram, Span { start, end: address })
-
-  claim is_built(design, ram, start, longer, bottom, more)
-}
-
 pub proof fn one_more_part(space: Space, parts: [Part], done: Int) {
   require 0 <= done < parts.size
   claim space.joined(parts[..done + 1]) == space.joined(parts[..done]) + space.meaning(parts[done])

@@ -60,10 +60,6 @@ proof fn nothing_is_tallied(was: Space) {
   require was.is_laid_out()
 
   claim was.dead_from(top) == 0 and every tally: Tally { was.tally(tally, top) == 0 }
-
-  prove every tally: Tally { was.tally(tally, top) == 0 } by {
-    sum_bounds(range_list(0, was.descriptors), slot => was.share_of(tally, slot, top), 0, 0)
-  }
 }
 
 proof fn gap_is_not_tallied(was: Space, from: Int, to: Int) {
