@@ -72,17 +72,20 @@ src/layout.stet has the memory map, src/cycles.stet the prices, and src/words.st
 - A collection counts the steps that it would take a string at a time. A LET that succeeds counts
   the same steps and uses the same room by its short path as by its long one. Recording a pause
   keeps the count, the total and the longest pause right.
+- A LET that succeeds or runs out counts one collection for each join that didn't fit, and no steps
+  beyond where it stopped. The pauses that it lists are those that it adds to the count and the total.
 - The counts of live strings, text bytes and link bytes are those of the descriptors in RAM.
 
 The main claims are on `Machine`, `Machine.let`, `Space.collect` and `Run.step`. src/rules.stet and
 src/costs.stet define their terms, and src/proofs/ has the lemmas.
 
 **Where the proofs stop:**
-- They're about calls that return. The collectors, joins, hand-overs, releases and the short LET
-  are proved not to panic on valid arguments, unless a work counter overflows. The code around them
-  isn't, and a LET that names a variable or a literal that isn't there panics.
-- Once nobody is watching, each machine has its own copy of the teller. That the two copies make the
-  same statements is only tested.
+- They're about calls that return. The collectors, joins, hand-overs, releases and both paths of
+  LET are proved not to panic on valid arguments, unless a count of steps, cycles or pauses
+  overflows. The code around them isn't. A LET that names a variable or a literal that isn't there
+  panics, and so would a session whose teller made a string of over 255 bytes.
+- Once nobody is watching, each machine has its own copy of the teller. The compiler keeps her from
+  reading anything outside herself, but that the two copies make the same statements is only tested.
 - The counts are proved to be right, but not that this program does all the reading that it counts.
   That takes a look at `scan` in src/search.stet.
 - A short LET that always gave up would be right, but slow. That it takes short strings is tested.
@@ -91,12 +94,14 @@ src/costs.stet define their terms, and src/proofs/ has the lemmas.
 machine prints, and each string that it holds when it finishes or runs out of space. At that point
 an audit checks every back-link too. A difference would be a panic. It's proved that a print
 statement compares its line, that finishing and running out compare the strings, and that no machine
-is reported without its audit. Tests spoil a machine, to see that each of those checks can fail.
+is reported without its audit. What the audit and that comparison accept isn't proved, so tests spoil
+a machine, to see that each of those checks can fail.
 
 **Only tested:**
 - The teller and the audit agree with plain versions of them, and a collection passes the audit.
 - A session passes every statement to the machines, and less room never changes a fortune.
 - Each collection's work reaches the report, at prices that match formulas worked out by hand.
+- A transcript shows just the pauses that the figures describe.
 - The report's wording and figures, its message for running out, and the exit codes.
 
 The proved code is also tested against plain models, on generated programs. The scripts in test/

@@ -106,7 +106,8 @@ fn the_cure(linked: Machine) -> Text {
     """
 }
 
-// The session has checked all that this says, or it would have panicked.
+// The session has checked each machine against the teller or a copy of her, or it would have
+// panicked.
 fn verdict(outcome: Outcome) -> Text {
   var lines =
     [out_of_space(outcome.searched), out_of_space(outcome.linked)].filter_map(line => line)
