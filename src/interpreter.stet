@@ -1,0 +1,145 @@
+// Runs a program of the user's own on both machines, a statement at a time.
+//
+// It keeps a plain record of what each variable should hold. As in the teller's session, every line
+// that a machine prints is compared with that, and so is every string that it holds when it stops.
+// A difference could only be a bug in this program, so it's a panic.
+import ./basic { Line, Number, Operand, Program, Variable }
+import ./layout { Design, Slot }
+import ./machine { Machine }
+import ./space { Part }
+
+pub data Stop { reason: machine.Error, line: Number }
+
+// A pause is one collection.
+pub type Event = printed([u8]) | pause(Design, cycles: Int, line: Number) | stopped(Design, Stop)
+
+// One machine's part in the run.
+pub type Run {
+  pub readonly machine: Machine,
+  pub readonly lines_printed: Size = 0,
+  pub readonly stop: Stop? = none,
+}
+
+pub data Outcome { searched: Run, linked: Run }
+
+// The bytes of RAM that a program's descriptors take, before any string space.
+pub fn descriptor_bytes_for(program: Program) -> Size {
+  machine.descriptors_for(program.variables) * layout.descriptor_bytes
+}
+
+// Passes each event to `show` as it happens, since loops can make more than memory would hold.
+pub fn run(program: Program, space_bytes: Size, show: fn(Event)) -> Outcome {
+  var interpreter = Interpreter(program.variables, space_bytes)
+  interpreter.run_lines(program.lines, show)
+  interpreter.finish()
+}
+
+type Interpreter {
+  searched: Run,
+  linked: Run,
+  expected: List<List<u8>>,  // What each variable should hold. It needs no collector.
+}
+
+fn Interpreter.new(variables: Size, space_bytes: Size) -> Interpreter {
+  Interpreter {
+    searched: Run { machine: Machine(:searched, variables, space_bytes) },
+    linked: Run { machine: Machine(:linked, variables, space_bytes) },
+    expected: List.filled(variables, List<u8>()),
+  }
+}
+
+fn Interpreter.is_stuck(self) -> Bool { not @searched.is_running() and not @linked.is_running() }
+
+fn Interpreter.run_lines(edit self, lines: [Line], show: fn(Event)) {
+  for line in lines {
+    if @is_stuck() { return }
+
+    match line.statement {
+      :let(target, operands) =>
+        @let(@slot_of(target), operands.map(operand => @part_for(operand)), line.number, show)
+      :print(operand) => @print(@part_for(operand), show)
+    }
+  }
+}
+
+fn Interpreter.slot_of(self, variable: Variable) -> Slot { variable.slot }
+
+fn Interpreter.part_for(self, operand: Operand) -> Part {
+  from operand
+
+  match operand {
+    :literal(text) => Part.of(text)
+    :variable(variable) => :string(@slot_of(variable))
+  }
+}
+
+fn Interpreter.let(edit self, variable: Slot, parts: [Part], line: Number, show: fn(Event)) {
+  @searched.let(variable, parts, line, @expected, show)
+  @linked.let(variable, parts, line, @expected, show)
+  if @is_stuck() { return }
+
+  var joined = List<u8>()
+  for part in parts { joined.extend(expected_text(@expected, part)) }
+  @expected[variable] = joined
+}
+
+fn Interpreter.print(edit self, part: Part, show: fn(Event)) {
+  text = expected_text(@expected, part)
+  @searched.print(part, text)
+  @linked.print(part, text)
+  show(:printed(text))
+}
+
+fn expected_text(expected: [List<u8>], part: Part) -> [u8] {
+  match part {
+    :literal(listing, length) => listing[listing.size - length..]
+    :string(slot) => expected[slot]
+  }
+}
+
+// A machine that has stopped was audited then.
+fn Interpreter.finish(take self) -> Outcome {
+  if @searched.is_running() { @searched.audit(@expected) }
+  if @linked.is_running() { @linked.audit(@expected) }
+  Outcome { searched: take @searched, linked: take @linked }
+}
+
+pub fn Run.is_running(self) -> Bool { @stop is none }
+
+// `expected` is what the variables hold before the statement, and still have to if it fails.
+fn Run.let(
+  edit self,
+  variable: Slot,
+  parts: [Part],
+  line: Number,
+  expected: [List<u8>],
+  show: fn(Event),
+) {
+  if not @is_running() { return }
+
+  @machine.let(variable, parts) catch reason {
+    @audit(expected)
+    @stop = Stop { reason, line }
+  }
+
+  @show_pauses(line, show)
+  if @stop is some(stop) { show(:stopped(@machine.space.design, stop)) }
+}
+
+fn Run.show_pauses(self, line: Number, show: fn(Event)) {
+  for cycles in @machine.pauses.latest { show(:pause(@machine.space.design, cycles, line)) }
+}
+
+fn Run.print(edit self, part: Part, expected: [u8]) {
+  if not @is_running() { return }
+
+  if @machine.space.bytes_of(part) != expected { panic("a machine printed the wrong line") }
+  @lines_printed += 1
+}
+
+fn Run.audit(self, expected: [List<u8>]) {
+  if not @machine.space.is_sound() { panic("the string space is damaged") }
+  for variable, text in expected {
+    if @machine.space.text(variable) != text { panic("a live string has changed") }
+  }
+}

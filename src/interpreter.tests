@@ -1,0 +1,100 @@
+import runtime
+import sim
+import tasks
+
+fn describe(event: Event) -> Text {
+  match event {
+    :printed(text) => text.utf8_lossy()
+    :pause(design, _, line) => "{design.name} pauses in {line}"
+    :stopped(design, stop) => "{design.name} {stop.reason.name} in {stop.line}"
+  }
+}
+
+fn events_of(source: Str, space_bytes: Size = 1000) -> (List<Text>, Outcome) {
+  var events = List<Text>()
+  outcome = run(basic.parse(source), space_bytes, event => events.push(describe(event)))
+  (events, outcome)
+}
+
+test "a variable starts empty, and each line is printed once for both machines" {
+  (events, outcome) = events_of("1 PRINT A$\n2 A$=\"HA\"\n3 A$=A$+B$+A$\n4 PRINT A$\n5 PRINT \"!\"")
+  expect events == ["", "HAHA", "!"]
+  expect outcome.searched.lines_printed == 3 and outcome.linked.lines_printed == 3
+}
+
+test "each collection is shown, the old machine's first, and the one with room carries on" {
+  (events, outcome) = events_of("1 A$=\"OWL\"\n2 A$=\"EEL\"\n3 A$=\"A\"+\"B\"+\"C\"\n4 PRINT A$", 8)
+  expect events == [
+    "linked pauses in 2",
+    "linked out_of_space in 2",
+    "searched pauses in 3",
+    "searched pauses in 3",
+    "ABC",
+  ]
+
+  expect outcome.searched.lines_printed == 1 and outcome.linked.lines_printed == 0
+  expect outcome.linked.machine.space.text(0) == "OWL"
+}
+
+test "a machine stops for whichever it meets first, and the run ends when both have" {
+  source = "1 A$=\"{"X".repeat(200)}\"\n2 B$=A$+A$\n3 PRINT \"NEVER\""
+  expect events_of(source, 400).0
+    == ["searched string_too_long in 2", "linked pauses in 2", "linked out_of_space in 2"]
+
+  // Neither has room for this join, but its length is looked at first.
+  expect events_of(source, 404).0
+    == ["searched string_too_long in 2", "linked string_too_long in 2"]
+}
+
+// The tests below spoil a machine, to see that each check is made and can fail.
+
+fn holding_owls() -> Interpreter {
+  var interpreter = Interpreter(2, 100)
+  for variable in 0..2 {
+    interpreter.let(variable, [Part.of("OWL")], 1, _ => {})
+  }
+
+  interpreter
+}
+
+fn spoiled(design: Design, variable: Slot) -> Interpreter {
+  var interpreter = holding_owls()
+  edit side = if design is :searched { interpreter.searched } else { interpreter.linked }
+  side.machine.let(variable, [Part.of("EEL")])
+  interpreter
+}
+
+// The message of the panic that the rest of a program ends in, if it does.
+fn panic_in(source: Str, interpreter: Interpreter) -> Text? {
+  tasks.isolated(() => {
+    var rest = copy interpreter
+    rest.run_lines(basic.parse(source).lines, _ => {})
+    _ = rest.finish()
+  }) catch _ {
+    return (try runtime.last_stop()).message
+  }
+
+  none
+}
+
+const too_long = "1 A$=\"{"X".repeat(255)}\"+\"X\""
+
+test "a changed string is noticed on either machine, at the end or on stopping" {
+  source = each("", too_long)
+  expect panic_in(source, holding_owls()) is none
+
+  sim.allow_panics(1)
+  expect panic_in(source, spoiled(each(Design.all), each(0..2))) == "a live string has changed"
+}
+
+test "so is a wrong line, before it's printed" {
+  sim.allow_panics(1)
+  expect panic_in("1 PRINT A$", spoiled(each(Design.all), 0)) == "a machine printed the wrong line"
+}
+
+test "so is a back-link that leads to the wrong descriptor" {
+  var interpreter = holding_owls()
+  machine.misdirect_link(edit interpreter.linked.machine, 0)
+  sim.allow_panics(1)
+  expect panic_in("", interpreter) == "the string space is damaged"
+}
