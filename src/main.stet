@@ -1,4 +1,8 @@
 import cli
+import io
+import system
+import ./basic
+import ./interpreter
 import ./layout
 import ./report
 import ./session { Outcome, Scene, Setup }
@@ -7,14 +11,17 @@ import ./teller { Cards }
 // Runs a fortune teller on an imaginary 1979 computer, and times its string collection pauses with
 // the old quadratic collector and with back-links.
 data Options {
-  cards: Cards = 2500,   // strings in the teller's deck, all of them live
+  cards: Cards?,         // strings in the teller's deck, all of them live (2500 by default)
   space: Size = 40_960,  // bytes of string space on each machine
-  visitors: Size = 200,  // fortunes to tell
-  seed: Int = 1979,      // picks the cards and the prophecies
+  visitors: Size?,       // fortunes to tell (200 by default)
+  seed: Int?,            // picks the cards and the prophecies (1979 by default)
   transcript: Bool,      // print every fortune and every pause
+  run: cli.File?,        // run this BASIC program instead of the teller
 }
+  where run is none or (cards is none and visitors is none and seed is none and not transcript),
+    "--run can't be given with --cards, --visitors, --seed or --transcript"
 
-Options is cli.Cli { space as "--space BYTES" }
+Options is cli.Cli { space as "--space BYTES", run as "--run FILE" }
 
 const program = "freeze"
 
@@ -39,23 +46,48 @@ fn run_with_sample(setup: Setup) -> Outcome {
   outcome
 }
 
-fn main() -> u8 {
-  options = cli.read<Options>(program) catch e { return cli.report(e) }
-  room = layout.max_ram_bytes - session.descriptor_bytes_for(options.cards)
-  if options.space > room {
-    problem: LogLine = "with --cards {options.cards}, RAM only has room for --space {room}"
-    return cli.report(cli.invalid(program, problem))
+fn run_teller(options: Options) -> u8 {
+  setup = Setup {
+    cards: options.cards else 2500,
+    space_bytes: options.space,
+    visitors: options.visitors else 200,
+    seed: options.seed else 1979,
   }
 
-  setup = Setup {
-    cards: options.cards,
-    space_bytes: options.space,
-    visitors: options.visitors,
-    seed: options.seed,
+  room = layout.max_ram_bytes - session.descriptor_bytes_for(setup.cards)
+  if setup.space_bytes > room {
+    problem: LogLine = "with --cards {setup.cards}, RAM only has room for --space {room}"
+    return cli.report(cli.invalid(program, problem))
   }
 
   Console.print("{report.heading(setup)}\n")
   outcome = if options.transcript { run_with_transcript(setup) } else { run_with_sample(setup) }
   Console.print(report.summary(outcome))
   if outcome.searched.is_running() and outcome.linked.is_running() { 0 } else { 1 }
+}
+
+fn refuse(reason: Str) -> u8 { io.report(2, system.unquoted_line("{program}: {reason}")) }
+
+fn run_file(path: Path, name: Str, space_bytes: Size) -> u8 {
+  source = io.read(path) catch e { return refuse(e.unquoted()) }
+  parsed = basic.parse(source) catch e { return refuse("{name}:{e.place}: {e.problem.message}") }
+  room = layout.max_ram_bytes - interpreter.descriptor_bytes_for(parsed)
+  if space_bytes > room { return refuse("{name}: {report.lack_of_ram(parsed, room)}") }
+
+  Console.print("{report.program_heading(name, parsed, space_bytes)}\n")
+  var has_shown = false
+  outcome = interpreter.run(parsed, space_bytes, event => {
+    Console.print(report.program_event(event))
+    has_shown = true
+  })
+
+  if has_shown { Console.print("") }
+  Console.print(report.program_summary(outcome))
+  if outcome.searched.is_running() and outcome.linked.is_running() { 0 } else { 1 }
+}
+
+fn main() -> u8 {
+  options = cli.read<Options>(program) catch e { return cli.report(e) }
+  file = options.run else return run_teller(options)
+  run_file(file.path(), file.text(), options.space)
 }

@@ -1,5 +1,5 @@
 // These tests run the real main on a simulated machine.
-import server/scenarios { CommandResult, run_command }
+import server/scenarios { CommandResult, run_command, write_file }
 
 const small_report: [u8] = embed "../test/small.out"
 
@@ -95,4 +95,68 @@ test "the descriptors and the string space have to fit in RAM" with scenarios {
     expect run_command(each("--cards 0", "--cards 21758", "--space -1", "--visitors -1")).exit_code
       == 2
   })
+}
+
+test "the teller's options have the defaults that --help gives" with scenarios {
+  with_tool(() => {
+    expect run_command("--space 0").stdout.contains("2,500 cards, 200 visitors, seed 1979.")
+
+    help = run_command("--help").stdout
+    expect ["2500", "200", "1979"].all(value => help.contains("({value} by default)"))
+  })
+}
+
+// The tests below are of --run.
+
+// Each NAME.bas has its whole report in NAME.out.
+const samples = embed "../test/programs/"
+
+fn sample_file(name: Str) -> [u8] {
+  (samples.first_where(file => file.0 == name) else panic("there's no such sample")).1
+}
+
+fn check_sample(name: Str, options: Str = "", exit_code: u8 = 0) {
+  with_tool(() => {
+    write_file("{name}.bas", sample_file("{name}.bas"))
+    expect run_command("--run {name}.bas {options}")
+      == CommandResult { exit_code, stdout: sample_file("{name}.out").utf8_lossy() }
+  })
+}
+
+fn run_source(source: Str, options: Str = "") -> CommandResult {
+  write_file("my.bas", source)
+  run_command("--run my.bas {options}")
+}
+
+fn refusal(reason: Str) -> CommandResult {
+  CommandResult { exit_code: 2, stderr: "freeze: {reason}\n" }
+}
+
+test "--run refuses the teller's options, even with their defaults" with scenarios {
+  with_tool(() => {
+    option = each("--cards 2500", "--visitors 200", "--seed 1979", "--transcript")
+    expect run_source("10 PRINT A$", option) == refusal(
+      "--run can't be given with --cards, --visitors, --seed or --transcript (see --help)"
+    )
+  })
+}
+
+test "a file that can't be read is refused, and so is a mistake, before anything runs"
+    with scenarios {
+  with_tool(() => {
+    expect run_command("--run lost.bas") == refusal("lost.bas: no such file or folder")
+    expect run_source("10 PRINT A$\n\n20 GOTO 10\n") == refusal("my.bas:3: expected a statement")
+  })
+}
+
+test "a program's descriptors and the string space have to fit in RAM" with scenarios {
+  with_tool(() => {
+    expect run_source("10 PRINT A$", "--space 65274").exit_code == 0
+    expect run_source("10 PRINT A$", "--space 65275")
+      == refusal("my.bas: with 1 variable, RAM only has room for --space 65274")
+  })
+}
+
+test "a program that does nothing still has its figures" with scenarios {
+  check_sample("empty", "--space 0")
 }

@@ -1,4 +1,6 @@
 // Words the comparison for a terminal of 80 columns.
+part program_report
+
 import unicode
 import ./cycles
 import ./layout { Design }
@@ -10,10 +12,16 @@ table title(design: Design) -> Str {
   :linked   => "back-links"
 }
 
-pub fn heading(setup: Setup) -> Text {
+fn banner(space_bytes: Size) -> Text {
   """
     THE FORTUNE TELLER'S FREEZE
-    A Sibyl-79 at 1 MHz, with {counted(setup.space_bytes, "byte")} of string space.
+    A Sibyl-79 at 1 MHz, with {counted(space_bytes, "byte")} of string space.
+    """
+}
+
+pub fn heading(setup: Setup) -> Text {
+  """
+    {banner(setup.space_bytes)}
     {counted(setup.cards, "card")}, {counted(setup.visitors, "visitor")}, seed {setup.seed}.
     """
 }
@@ -27,7 +35,7 @@ pub fn transcript(scene: Scene) -> Text {
   lines = scene.events.map(event => match event {
     :line(text) => "  {text}"
     :pause(design, cycle_count) => aside(design, "frozen for {clock_time(cycle_count)}")
-    :out_of_space(design) => aside(design, "out of string space")
+    :out_of_space(design) => aside(design, complaint(:out_of_space))
   })
 
   ([caption] + lines).join("\n")
@@ -44,29 +52,31 @@ pub fn freezes_mid_prophecy(scene: Scene) -> Bool {
 
 pub fn summary(outcome: Outcome) -> Text {
   [
-    figures(outcome),
+    figures(teller_column(outcome.searched), teller_column(outcome.linked)),
     why_it_freezes(outcome.searched.machine),
     the_cure(outcome.linked.machine),
     verdict(outcome),
   ].join("\n\n")
 }
 
-fn figures(outcome: Outcome) -> Text {
+// One machine's figures, each with its label.
+type Column = List<(Text, Text)>
+
+fn figures(searched: Column, linked: Column) -> Text {
   var rows: List<List<Text>> = [["", title(:searched), title(:linked)]]
-  linked = column(outcome.linked)
-  for row, (label, searched) in column(outcome.searched) {
-    rows.push([label, searched, linked[row].1])
-  }
+  for row, (label, figure) in searched { rows.push([label, figure, linked[row].1]) }
 
   unicode.format_table(rows, [:left, :right, :right]).trim_end()
 }
 
-fn column(run: Run) -> List<(Text, Text)> {
-  pauses = run.machine.pauses
-  usage = run.machine.space.usage()
+fn teller_column(run: Run) -> Column { column("Fortunes told", run.fortunes_told, run.machine) }
+
+fn column(output_label: Str, output_count: Size, machine: Machine) -> Column {
+  pauses = machine.pauses
+  usage = machine.space.usage()
   average = if pauses.count == 0 { "-" } else { (pauses.total_cycles / pauses.count).with_commas() }
   [
-    ("Fortunes told", run.fortunes_told.with_commas()),
+    (output_label, output_count.with_commas()),
     ("Collections", pauses.count.with_commas()),
     ("Longest pause, in cycles", pauses.longest.cycles().with_commas()),
     ("  by the clock", clock_time(pauses.longest.cycles())),
@@ -75,7 +85,7 @@ fn column(run: Run) -> List<(Text, Text)> {
     ("Average pause, in cycles", average),
     ("All pauses, in cycles", pauses.total_cycles.with_commas()),
     ("  by the clock", clock_time(pauses.total_cycles)),
-    ("Other string work, in cycles", run.machine.other_work.cycles().with_commas()),
+    ("Other string work, in cycles", machine.other_work.cycles().with_commas()),
     ("Live strings at the end", usage.strings.with_commas()),
     ("  bytes of text", usage.text_bytes.with_commas()),
     ("  bytes of links", usage.link_bytes.with_commas()),
@@ -116,9 +126,11 @@ fn verdict(outcome: Outcome) -> Text {
     lines.push("Both machines told the same {counted(shared, "fortune")}.")
   }
 
-  lines.push("Checked: every live string is intact, and every back-link leads to its owner.")
+  lines.push(checked)
   lines.join("\n")
 }
+
+const checked = "Checked: every live string is intact, and every back-link leads to its owner."
 
 fn out_of_space(run: Run) -> Text? {
   when = match try run.ran_out {
@@ -126,8 +138,17 @@ fn out_of_space(run: Run) -> Text? {
     :reading(visitor) => "during visitor {visitor.with_commas()}'s reading"
   }
 
+  stop_notice(:out_of_space, run.machine.space.design, when)
+}
+
+table complaint(reason: machine.Error) -> Str {
+  :out_of_space    => "out of string space"
+  :string_too_long => "string too long"
+}
+
+fn stop_notice(reason: machine.Error, design: Design, when: Str) -> Text {
   """
-    ?OUT OF STRING SPACE ({title(run.machine.space.design)}) {when}.
+    ?{complaint(reason).upper_ascii()} ({title(design)}) {when}.
     That machine stopped there, so its figures cover only part of the session.
     """
 }

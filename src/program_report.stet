@@ -1,0 +1,55 @@
+// Words the run of a program of the user's own.
+part of report
+
+import printf
+import ./basic { Program }
+import ./interpreter
+
+// `room` is what the descriptors leave of RAM, which is negative if they don't fit themselves.
+pub fn lack_of_ram(program: Program, room: Int) -> Text {
+  variables = counted(program.variables, "variable")
+  if room < 0 { return "RAM has no room for the descriptors of {variables}" }
+  "with {variables}, RAM only has room for --space {room}"
+}
+
+pub fn program_heading(file_name: Str, program: Program, space_bytes: Size) -> Text {
+  """
+    {banner(space_bytes)}
+    Running {printf.replace_control_chars(file_name)}, with {counted(program.variables, "variable")}.
+    """
+}
+
+pub fn program_event(event: interpreter.Event) -> Text {
+  match event {
+    :printed(text) => "  {ascii(text)}"
+    :pause(design, cycle_count, line) =>
+      aside(design, "frozen for {clock_time(cycle_count)} in line {line}")
+    :stopped(design, stop) => aside(design, "{complaint(stop.reason)} in line {stop.line}")
+  }
+}
+
+fn ascii(text: [u8]) -> Str { text.utf8() else panic("a program's strings are ASCII") }
+
+// The interpreter has checked each machine against its record, or it would have panicked.
+pub fn program_summary(outcome: interpreter.Outcome) -> Text {
+  var lines =
+    [program_stop(outcome.searched), program_stop(outcome.linked)].filter_map(line => line)
+  shared = min(outcome.searched.lines_printed, outcome.linked.lines_printed)
+  if shared > 0 {
+    lines.push("Both machines printed the same {counted(shared, "line")}.")
+  }
+
+  lines.push(checked)
+
+  columns = figures(program_column(outcome.searched), program_column(outcome.linked))
+  "{columns}\n\n{lines.join("\n")}"
+}
+
+fn program_column(run: interpreter.Run) -> Column {
+  column("Lines printed", run.lines_printed, run.machine)
+}
+
+fn program_stop(run: interpreter.Run) -> Text? {
+  stop = try run.stop
+  stop_notice(stop.reason, run.machine.space.design, "in line {stop.line}")
+}
