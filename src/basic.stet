@@ -8,7 +8,14 @@ pub data Variable { slot: Size }
 
 pub type Operand = literal([u8]) | variable(Variable)
 
-pub type Statement = let(Variable, List<Operand>) | print(Operand)
+pub const letters = 26
+
+// A loop's letter, from 0 for A.
+pub type Letter = Int where 0 <= it < letters
+
+pub data Loop { letter: Letter, first: Number, last: Number }
+
+pub type Statement = let(Variable, List<Operand>) | print(Operand) | repeat(Loop, body: List<Line>)
 
 pub data Line { number: Number, statement: Statement }
 

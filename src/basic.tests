@@ -72,3 +72,63 @@ test "a bad line is refused by its place in the file" {
 
   expect mistake_in("10 REM\r\n\n{line}\nALSO BAD\n") == (3, problem)
 }
+
+// Numbers the statements, which are separated by semicolons, so that each one's number is its
+// place.
+fn numbered(statements: Str) -> Text {
+  var source = ""
+  for at, statement in statements.split(';').list() { source.add("{at + 1} {statement}\n") }
+  source
+}
+
+test "loops nest, and a NEXT needn't name its loop" {
+  inner = Statement.repeat(Loop { letter: 0, first: 7, last: 7 }, [
+    Line { number: 3, statement: :print(:literal("X")) },
+  ])
+
+  outer = Statement.repeat(Loop { letter: 19, first: 0, last: 65_535 }, [
+    Line { number: 2, statement: inner },
+  ])
+
+  expect parse(numbered("FORT=0TO65535;FOR A = 7 TO 7;PRINT \"X\";NEXT;NEXTT")).lines
+    == [Line { number: 1, statement: outer }]
+}
+
+test "a letter is free again after its loop" {
+  expect parse(numbered("FOR I=1 TO 2;NEXT;FOR I=1 TO 3;NEXT I")).lines.size == 2
+}
+
+test "a faulty FOR or NEXT is named, and not the rest of its loop" {
+  (statements, place, problem) = each(
+    ("FOR I=2 TO 1;NEXT", 1, Problem.backward_loop),
+    ("FOR I=1 TO 65536;NEXT", 1, :no_number),
+    ("FOR I=1 2;NEXT", 1, :no_to),
+    ("FOR IJ=1 TO 2;NEXT", 1, :no_equals),
+    ("FOR I=1 TO 2 STEP 1;NEXT", 1, :trailing_text),
+    ("FOR I=1 TO 2;FOR i=1 TO 2;NEXT i;NEXT", 2, :no_letter),
+    ("FOR I=1 TO 2;FOR I=1 TO 2;NEXT I;NEXT I", 2, :letter_in_use),
+    ("FOR I=1 TO 2;NEXT;NEXT", 3, :stray_next),
+    ("FOR I=1 TO 2;NEXT J", 2, :wrong_next),
+    ("FOR I=1 TO 2;NEXT I$", 2, :trailing_text),
+    ("FOR I=1 TO 2;FOR J=1 TO 2;NEXT I;NEXT J", 3, :wrong_next),
+    ("FOR I=1 TO 2;OOPS;NEXT", 2, :no_statement),
+  )
+
+  expect mistake_in(numbered(statements)) == (place, problem)
+}
+
+expect mistake_in("1 FOR I=1 TO 2\nNEXT") == (2, :no_number)
+
+test "an unclosed loop names its FOR, if that's the first bad line" {
+  (statements, place) = each(
+    ("REM;FOR I=1 TO 2", 2),
+    ("FOR I=1 TO 2;REM NEXT", 1),
+    ("FOR I=1 TO 2;FOR J=1 TO 2", 1),
+    ("FOR I=1 TO 2;FOR J=1 TO 2;NEXT", 1),
+    ("FOR I=1 TO 2;FOR J=1 TO 2;NEXT I", 2),
+    ("FOR I=1 TO 2;NEXT;FOR I=1 TO 2;OOPS", 3),
+  )
+
+  expect mistake_in(numbered(statements)) == (place, :unclosed_loop)
+  expect mistake_in(numbered("OOPS;{statements}")) == (1, :no_statement)
+}

@@ -58,6 +58,10 @@ fn Interpreter.run_lines(edit self, lines: [Line], show: fn(Event)) {
       :let(target, operands) =>
         @let(@slot_of(target), operands.map(operand => @part_for(operand)), line.number, show)
       :print(operand) => @print(@part_for(operand), show)
+      :repeat(header, body) => for _ in header.first..=header.last {
+        @run_lines(body, show)
+        if @is_stuck() { return }
+      }
     }
   }
 }

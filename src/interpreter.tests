@@ -46,6 +46,22 @@ test "a machine stops for whichever it meets first, and the run ends when both h
     == ["searched string_too_long in 2", "linked string_too_long in 2"]
 }
 
+test "a loop includes both its numbers, and an inner one starts afresh" {
+  source = "1 FORI=1TO2\n2 FORJ=65533TO65535\n3 A$=A$+\"X\"\n4 NEXT\n5 PRINTA$\n6 NEXT"
+  expect events_of(source).0 == ["XXX", "XXXXXX"]
+}
+
+test "the deepest loops end as soon as both machines have stopped" {
+  var source = ""
+  for depth in 0..26 {
+    source.add("{depth} FOR {Char(u8('A') + u8(depth))} = 0 TO 65535\n")
+  }
+
+  source.add("50 A$ = \"X\"\n")
+  for depth in 0..26 { source.add("{100 + depth} NEXT\n") }
+  expect events_of(source, 0).0.last() == "linked out_of_space in 50"
+}
+
 // The tests below spoil a machine, to see that each check is made and can fail.
 
 fn holding_owls() -> Interpreter {

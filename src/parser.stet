@@ -13,6 +13,13 @@ pub table Problem  | message: Str {
   no_closing_quote | "this text has no closing quote"
   unprintable      | "text in quotes has to be printable ASCII"
   long_literal     | "text in quotes can't have more than 255 characters"
+  no_letter        | "expected a loop's letter"
+  no_to            | "expected TO"
+  backward_loop    | "a loop's first number can't exceed its second"
+  letter_in_use    | "an enclosing loop already has this letter"
+  unclosed_loop    | "this FOR has no NEXT"
+  stray_next       | "this NEXT has no FOR"
+  wrong_next       | "this NEXT doesn't name the innermost loop"
   trailing_text    | "expected the end of the line"
 }
 
@@ -20,12 +27,36 @@ pub table Problem  | message: Str {
 pub data Mistake { place: Size, problem: Problem }
 
 pub fn parse(source: [u8]) -> Program {
+  unclosed = first_unclosed_loop(source)
   var parser = Parser {}, lines = Lines { rest: source }
   while lines.next() is some(text) {
     parser.add_line(text) catch problem { fail Mistake { place: lines.place, problem } }
+    if lines.place == unclosed { fail Mistake { place: lines.place, problem: :unclosed_loop } }
   }
 
   take parser.program
+}
+
+// Returns the place of the first FOR that no NEXT closes. That has to be known ahead, since it
+// comes before any mistake in the loop. A FOR or a NEXT counts here even if it's faulty, so that
+// its own line gets the blame.
+fn first_unclosed_loop(source: [u8]) -> Size? {
+  var open = List<(Letter?, Size)>(), lines = Lines { rest: source }
+  while lines.next() is some(text) {
+    var tokens = Tokens { rest: text }
+    _ = tokens.digits()
+    if tokens.eat("FOR") {
+      open.push((tokens.letter(), lines.place))
+    } else if tokens.eat("NEXT") and not open.is_empty() {
+      // It closes the loop that it names, or else the innermost. No more than these can be nested.
+      letter = tokens.letter()
+      nested = open.last_items(letters)
+      named = nested.find_last_where(entry => letter is not none and entry.0 == letter)
+      _ = open.remove(open.size - nested.size + (named else nested.size - 1))
+    }
+  }
+
+  (try open.first()).1
 }
 
 // The lines of a file that aren't blank. `place` is that of the latest.
@@ -45,7 +76,14 @@ fn Lines.next(edit self) -> [u8]? {
   none
 }
 
-type Parser { program: Program = Program {}, last_number: Number? = none }
+// The program's lines are those of the innermost open loop, if there is one.
+type Parser {
+  program: Program = Program {},
+  last_number: Number? = none,
+  open_loops: List<OpenLoop> = [],
+}
+
+data OpenLoop { number: Number, header: Loop, lines_above: List<Line> }
 
 fn Parser.add_line(edit self, text: [u8]) {
   from text
@@ -56,12 +94,36 @@ fn Parser.add_line(edit self, text: [u8]) {
   @last_number = number
   if tokens.eat("REM") { return }
 
-  statement = @statement(edit tokens)
+  // A name has a $ among its first three characters, so none can be mistaken for a keyword.
+  if tokens.eat("FOR") {
+    @open_loop(number, tokens.loop_header())
+  } else if tokens.eat("NEXT") {
+    @close_loop(tokens.letter())
+  } else {
+    statement = @statement(edit tokens)
+    @program.lines.push(Line { number, statement })
+  }
+
   if not tokens.is_at_end() { fail Problem.trailing_text }
-  @program.lines.push(Line { number, statement })
 }
 
-// A name has a $ among its first three characters, so none can be mistaken for a keyword.
+fn Parser.enclosing_loop(self, letter: Letter) -> Loop? {
+  (try @open_loops.first_where(open => open.header.letter == letter)).header
+}
+
+fn Parser.open_loop(edit self, number: Number, header: Loop) {
+  if header.first > header.last { fail Problem.backward_loop }
+  if @enclosing_loop(header.letter) is not none { fail Problem.letter_in_use }
+  @open_loops.push(OpenLoop { number, header, lines_above: replace(edit @program.lines, []) })
+}
+
+fn Parser.close_loop(edit self, letter: Letter?) {
+  OpenLoop { number, header, lines_above } = @open_loops.pop() else fail Problem.stray_next
+  if letter is some(named) and named != header.letter { fail Problem.wrong_next }
+  body = replace(edit @program.lines, lines_above)
+  @program.lines.push(Line { number, statement: :repeat(header, body) })
+}
+
 fn Parser.statement(edit self, edit tokens: Tokens) -> Statement {
   if tokens.eat("PRINT") { return :print(@operand(edit tokens)) }
 
@@ -92,7 +154,7 @@ fn Parser.variable(edit self, edit tokens: Tokens) -> Variable? {
 // What's left of a line. Each method skips any spaces before what it reads.
 type Tokens { rest: [u8] }
 
-const digits = ascii_set("0123456789")
+const digit_set = ascii_set("0123456789")
 
 fn Tokens.skip_spaces(edit self) { @rest = @rest[@rest.skip(0, " ")..] }
 
@@ -104,12 +166,33 @@ fn Tokens.eat(edit self, word: Str) -> Bool {
   true
 }
 
-fn Tokens.number(edit self) -> Number {
+// Returns their value, or none if there are no digits or too many.
+fn Tokens.digits(edit self) -> Int? {
   @skip_spaces()
-  end = @rest.skip(0, digits)
-  value = @rest[..end].parse_digits(10) else fail Problem.no_number
+  end = @rest.skip(0, digit_set)
+  value = @rest[..end].parse_digits(10)
   @rest = @rest[end..]
+  value
+}
+
+fn Tokens.number(edit self) -> Number {
+  value = @digits() else fail Problem.no_number
   Number.of(value) else fail Problem.no_number
+}
+
+fn Tokens.letter(edit self) -> Letter? {
+  @skip_spaces()
+  letter = try Letter.of(Int(try @rest.first()) - 'A')
+  @rest = @rest[1..]
+  letter
+}
+
+fn Tokens.loop_header(edit self) -> Loop {
+  letter = @letter() else fail Problem.no_letter
+  if not @eat("=") { fail Problem.no_equals }
+  first = @number()
+  if not @eat("TO") { fail Problem.no_to }
+  Loop { letter, first, last: @number() }
 }
 
 fn Tokens.name(edit self) -> Text? {
