@@ -3,17 +3,18 @@ part parser
 
 pub type Number = Int where 0 <= it <= 65_535
 
-// A variable, by the position of its descriptor.
-pub data Variable { slot: Size }
-
-pub type Operand = literal([u8]) | variable(Variable)
-
 pub const letters = 26
 
 // A loop's letter, from 0 for A.
 pub type Letter = Int where 0 <= it < letters
 
 pub data Loop { letter: Letter, first: Number, last: Number }
+
+// A variable, by the position of its descriptor. If its subscript is a loop's letter, that loop's
+// number has to be added.
+pub data Variable { slot: Size, subscript: Letter? = none }
+
+pub type Operand = literal([u8]) | variable(Variable)
 
 pub type Statement = let(Variable, List<Operand>) | print(Operand) | repeat(Loop, body: List<Line>)
 
@@ -23,5 +24,14 @@ pub data Line { number: Number, statement: Statement }
 pub type Program {
   pub readonly lines: List<Line> = [],
   pub readonly variables: Size = 0,
-  slots: Map<Text, Size> = Map(),  // By name.
+  scalars: Map<Text, Size> = Map(),  // The slot of each variable that isn't in an array.
+  arrays: Map<Text, Array> = Map(),
+}
+
+data Array { first_slot: Size, last_subscript: Number }
+
+// Takes the next descriptors, and returns the slot of the first.
+fn Program.add_variables(edit self, count: Size) -> Size {
+  @variables += count
+  @variables - count
 }

@@ -132,3 +132,30 @@ test "an unclosed loop names its FOR, if that's the first bad line" {
   expect mistake_in(numbered(statements)) == (place, :unclosed_loop)
   expect mistake_in(numbered("OOPS;{statements}")) == (1, :no_statement)
 }
+
+test "an array gets all its descriptors at its DIM, apart from the variable of the same name" {
+  program = parse(numbered("B$=B$;DIMA$(9);A$=A$(0)+A$ ( 9 );FORC=0TO9;PRINTA$(C);NEXT"))
+  expect program.variables == 12
+  expect program.lines[1].statement == :let(Variable { slot: 11 }, [variable(1), variable(10)])
+  expect program.lines[2].statement is :repeat(_, body)
+    and body[0].statement == :print(:variable(Variable { slot: 1, subscript: 2 }))
+}
+
+test "an array is declared once, above any use, and no subscript can leave it" {
+  (statements, place, problem) = each(
+    ("DIM B$", 2, Problem.no_array),
+    ("DIM (9)", 2, :no_array),
+    ("DIM B$(9", 2, :no_parenthesis),
+    ("DIM B$(1),C$(1)", 2, :trailing_text),
+    ("FOR I=1 TO 1;DIM B$(I);NEXT", 3, :no_number),
+    ("DIM A$(9)", 2, :declared_twice),
+    ("B$=A$;PRINT B$(0);DIM B$(9)", 3, :undeclared),
+    ("PRINT A$()", 2, :no_number),
+    ("PRINT A$(1", 2, :no_parenthesis),
+    ("PRINT A$(10)", 2, :out_of_range),
+    ("FOR I=0 TO 10;FOR J=0 TO 9;A$(J)=A$(I);NEXT;NEXT", 4, :out_of_range),
+    ("FOR I=0 TO 9;NEXT;A$(I)=B$", 4, :no_such_loop),
+  )
+
+  expect mistake_in(numbered("DIM A$(9);{statements}")) == (place, problem)
+}

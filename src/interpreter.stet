@@ -38,6 +38,7 @@ type Interpreter {
   searched: Run,
   linked: Run,
   expected: List<List<u8>>,  // What each variable should hold. It needs no collector.
+  loop_numbers: [Number; basic.letters] = [0; basic.letters],
 }
 
 fn Interpreter.new(variables: Size, space_bytes: Size) -> Interpreter {
@@ -58,7 +59,8 @@ fn Interpreter.run_lines(edit self, lines: [Line], show: fn(Event)) {
       :let(target, operands) =>
         @let(@slot_of(target), operands.map(operand => @part_for(operand)), line.number, show)
       :print(operand) => @print(@part_for(operand), show)
-      :repeat(header, body) => for _ in header.first..=header.last {
+      :repeat(header, body) => for number in header.first..=header.last {
+        @loop_numbers[header.letter] = number
         @run_lines(body, show)
         if @is_stuck() { return }
       }
@@ -66,7 +68,10 @@ fn Interpreter.run_lines(edit self, lines: [Line], show: fn(Event)) {
   }
 }
 
-fn Interpreter.slot_of(self, variable: Variable) -> Slot { variable.slot }
+fn Interpreter.slot_of(self, variable: Variable) -> Slot {
+  letter = variable.subscript else return variable.slot
+  variable.slot + @loop_numbers[letter]
+}
 
 fn Interpreter.part_for(self, operand: Operand) -> Part {
   from operand

@@ -51,6 +51,21 @@ test "a loop includes both its numbers, and an inner one starts afresh" {
   expect events_of(source).0 == ["XXX", "XXXXXX"]
 }
 
+test "a subscript follows its own loop, and a DIM in a loop clears nothing" {
+  source = """
+    10 FOR I = 1 TO 2
+    20 DIM A$(2)
+    30 FOR Z = 0 TO 1
+    40 A$(I) = A$(I) + "<" + A$(Z) + ">"
+    50 NEXT Z
+    60 NEXT I
+    70 PRINT A$(1)
+    80 PRINT A$(2)
+    """
+
+  expect events_of(source).0 == ["<><<>>", "<><<><<>>>"]
+}
+
 test "the deepest loops end as soon as both machines have stopped" {
   var source = ""
   for depth in 0..26 {

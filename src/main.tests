@@ -157,6 +157,27 @@ test "a program's descriptors and the string space have to fit in RAM" with scen
   })
 }
 
+test "so do an array's, and no --space is suggested if none would fit" with scenarios {
+  with_tool(() => {
+    expect run_source("10 DIM A$(9999)\n20 B$ = \"X\"\n")
+      == refusal("my.bas: with 10,001 variables, RAM only has room for --space 35274")
+    expect run_source("10 DIM A$(21758)\n20 PRINT A$(21758)", "--space 0").exit_code == 0
+    expect run_source("10 DIM A$(21758)")
+      == refusal("my.bas: with 21,759 variables, RAM only has room for --space 0")
+    expect run_source("10 DIM A$(21759)", "--space 0")
+      == refusal("my.bas: RAM has no room for the descriptors of 21,760 variables")
+    expect run_source("10 DIM A$(65535)\n20 A$(65535)=B$\n30 OOPS")
+      == refusal("my.bas:3: expected a statement")
+  })
+}
+
+test "a subscript that would ever be out of range is refused" with scenarios {
+  source = "10 PRINT \"HELLO\"\n20 DIM A$(9)\n\n30 FOR I = 0 TO 10\n40 A$(I) = \"X\"\n50 NEXT\n"
+  with_tool(() => {
+    expect run_source(source) == refusal("my.bas:5: this subscript goes past the end of its array")
+  })
+}
+
 test "a program that does nothing still has its figures" with scenarios {
   check_sample("empty", "--space 0")
 }

@@ -20,6 +20,12 @@ pub table Problem  | message: Str {
   unclosed_loop    | "this FOR has no NEXT"
   stray_next       | "this NEXT has no FOR"
   wrong_next       | "this NEXT doesn't name the innermost loop"
+  no_array         | "expected an array, such as A$(9)"
+  no_parenthesis   | "expected )"
+  declared_twice   | "this array already has a DIM"
+  undeclared       | "this array has no DIM above it"
+  no_such_loop     | "no enclosing loop has this subscript's letter"
+  out_of_range     | "this subscript goes past the end of its array"
   trailing_text    | "expected the end of the line"
 }
 
@@ -99,6 +105,8 @@ fn Parser.add_line(edit self, text: [u8]) {
     @open_loop(number, tokens.loop_header())
   } else if tokens.eat("NEXT") {
     @close_loop(tokens.letter())
+  } else if tokens.eat("DIM") {
+    @declare_array(edit tokens)
   } else {
     statement = @statement(edit tokens)
     @program.lines.push(Line { number, statement })
@@ -124,6 +132,17 @@ fn Parser.close_loop(edit self, letter: Letter?) {
   @program.lines.push(Line { number, statement: :repeat(header, body) })
 }
 
+fn Parser.declare_array(edit self, edit tokens: Tokens) {
+  name = tokens.name() else fail Problem.no_array
+  if not tokens.eat("(") { fail Problem.no_array }
+  last_subscript = tokens.number()
+  if not tokens.eat(")") { fail Problem.no_parenthesis }
+  if @program.arrays.has(name) { fail Problem.declared_twice }
+
+  first_slot = @program.add_variables(last_subscript + 1)
+  @program.arrays[name] = Array { first_slot, last_subscript }
+}
+
 fn Parser.statement(edit self, edit tokens: Tokens) -> Statement {
   if tokens.eat("PRINT") { return :print(@operand(edit tokens)) }
 
@@ -143,12 +162,29 @@ fn Parser.operand(edit self, edit tokens: Tokens) -> Operand {
 // A variable gets the next descriptor when it's first mentioned.
 fn Parser.variable(edit self, edit tokens: Tokens) -> Variable? {
   name = try tokens.name()
-  if @program.slots.get(name) is some(slot) { return Variable { slot } }
+  if tokens.eat("(") {
+    element = @element(@program.arrays.get(name) else fail Problem.undeclared, edit tokens)
+    if not tokens.eat(")") { fail Problem.no_parenthesis }
+    return element
+  }
 
-  slot = @program.variables
-  @program.slots[name] = slot
-  @program.variables += 1
+  if @program.scalars.get(name) is some(slot) { return Variable { slot } }
+  slot = @program.add_variables(1)
+  @program.scalars[name] = slot
   Variable { slot }
+}
+
+// Nothing in a program skips a line, so a loop's last number is bound to be used as a subscript.
+fn Parser.element(self, array: Array, edit tokens: Tokens) -> Variable {
+  if tokens.letter() is some(letter) {
+    header = @enclosing_loop(letter) else fail Problem.no_such_loop
+    if header.last > array.last_subscript { fail Problem.out_of_range }
+    return Variable { slot: array.first_slot, subscript: letter }
+  }
+
+  subscript = tokens.number()
+  if subscript > array.last_subscript { fail Problem.out_of_range }
+  Variable { slot: array.first_slot + subscript }
 }
 
 // What's left of a line. Each method skips any spaces before what it reads.
