@@ -16,7 +16,11 @@ pub data Variable { slot: Size, subscript: Letter? = none }
 
 pub type Operand = literal([u8]) | variable(Variable)
 
-pub type Statement = let(Variable, List<Operand>) | print(Operand) | repeat(Loop, body: List<Line>)
+pub type Statement =
+  | let(Variable, List<Operand>)
+  | print(Operand)
+  | repeat(Loop, body: List<Line>)
+  | collect
 
 pub data Line { number: Number, statement: Statement }
 

@@ -11,7 +11,11 @@ import ./space { Part }
 pub data Stop { reason: machine.Error, line: Number }
 
 // A pause is one collection.
-pub type Event = printed([u8]) | pause(Design, cycles: Int, line: Number) | stopped(Design, Stop)
+pub type Event =
+  | printed([u8])
+  | pause(Design, cycles: Int, line: Number)
+  | bytes_free(Design, Int)
+  | stopped(Design, Stop)
 
 // One machine's part in the run.
 pub type Run {
@@ -63,6 +67,10 @@ fn Interpreter.run_lines(edit self, lines: [Line], show: fn(Event)) {
         @loop_numbers[header.letter] = number
         @run_lines(body, show)
         if @is_stuck() { return }
+      }
+      :collect => {
+        @searched.collect(line.number, show)
+        @linked.collect(line.number, show)
       }
     }
   }
@@ -133,6 +141,14 @@ fn Run.let(
 
   @show_pauses(line, show)
   if @stop is some(stop) { show(:stopped(@machine.space.design, stop)) }
+}
+
+fn Run.collect(edit self, line: Number, show: fn(Event)) {
+  if not @is_running() { return }
+
+  @machine.collect()
+  @show_pauses(line, show)
+  show(:bytes_free(@machine.space.design, @machine.space.free_bytes()))
 }
 
 fn Run.show_pauses(self, line: Number, show: fn(Event)) {

@@ -6,6 +6,7 @@ fn describe(event: Event) -> Text {
   match event {
     :printed(text) => text.utf8_lossy()
     :pause(design, _, line) => "{design.name} pauses in {line}"
+    :bytes_free(design, count) => "{design.name} has {count} free"
     :stopped(design, stop) => "{design.name} {stop.reason.name} in {stop.line}"
   }
 }
@@ -44,6 +45,19 @@ test "a machine stops for whichever it meets first, and the run ends when both h
   // Neither has room for this join, but its length is looked at first.
   expect events_of(source, 404).0
     == ["searched string_too_long in 2", "linked string_too_long in 2"]
+}
+
+test "a machine that has stopped skips FRE" {
+  expect events_of("1 FRE\n2 A$=\"OWL\"\n3 FRE", 4).0 == [
+    "searched pauses in 1",
+    "searched has 4 free",
+    "linked pauses in 1",
+    "linked has 4 free",
+    "linked pauses in 2",
+    "linked out_of_space in 2",
+    "searched pauses in 3",
+    "searched has 1 free",
+  ]
 }
 
 test "a loop includes both its numbers, and an inner one starts afresh" {

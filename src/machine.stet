@@ -10,7 +10,7 @@ pub type Pauses {
   pub readonly count: Size = 0,
   pub readonly total_cycles: Int = 0,
   pub readonly longest: Work = Work(),
-  pub readonly latest: List<Int> = [],  // The cycles of each one that the latest LET caused.
+  pub readonly latest: List<Int> = [],  // The cycles of each one that the latest LET or FRE caused.
 }
 
 pub type Machine {
@@ -242,6 +242,23 @@ fn join_making_room(edit ram: Space, slot: Slot, part: Part, edit pauses: Pauses
   if not ram.has_room(length) { pauses.record(ram.collect()) }
   if not ram.has_room(length) { fail Error.out_of_space }
   ram.join(slot, part, edit work)
+}
+
+// Runs FRE, which collects whether or not there's any garbage.
+pub fn Machine.collect(edit self) {
+  spec was = old @space
+
+  // No string changes, and all the room that they don't take is free.
+  claim @space.changes_nothing(was) and @space.free_bytes() == was.capacity() - was.live_bytes()
+
+  // It's one pause like any other, and no other work.
+  claim @pauses.count == old @pauses.count + 1 and @pauses.latest.size == 1
+  claim @pauses.total_cycles == old @pauses.total_cycles + @pauses.latest[0]
+  claim @pauses.longest.cycles() == max((old @pauses.longest).cycles(), @pauses.latest[0])
+  claim @other_work == old @other_work
+
+  @pauses.latest.clear()
+  @pauses.record(@space.collect())
 }
 
 fn Pauses.record(edit self, pause: Work) {

@@ -46,6 +46,17 @@ test "a string can have 255 bytes and no more" {
   expect machine.space.text(0) == longest and machine.space.is_sound()
 }
 
+test "FRE frees the garbage, and is a pause even when there's none" {
+  design = each(Design.all)
+  var machine = with_garbage_on_top(design, 100)
+  machine.collect()
+  expect machine.space.free_bytes() == 95 - design.trailer_bytes
+  machine.collect()
+  expect machine.pauses.count == 2 and machine.space.text(1) == "HERON"
+  expect machine.pauses.latest
+    == [120 + if design is :linked { 45 + 32 } else { 2 * (60 + 4 * 32) }]
+}
+
 // The cycles that it takes to collect this many live strings, when all of them have to move.
 fn pause_for(design: Design, strings: Size) -> Int {
   var machine = Machine(design, strings, 1 + strings * 4 + (strings + 1) * design.trailer_bytes)

@@ -181,3 +181,7 @@ test "a subscript that would ever be out of range is refused" with scenarios {
 test "a program that does nothing still has its figures" with scenarios {
   check_sample("empty", "--space 0")
 }
+
+test "FRE freezes the old machine for minutes, even with no garbage" with scenarios {
+  check_sample("freeze")
+}

@@ -24,6 +24,7 @@ pub fn program_event(event: interpreter.Event) -> Text {
     :printed(text) => "  {ascii(text)}"
     :pause(design, cycle_count, line) =>
       aside(design, "frozen for {clock_time(cycle_count)} in line {line}")
+    :bytes_free(design, count) => aside(design, "{counted(count, "byte")} free")
     :stopped(design, stop) => aside(design, "{complaint(stop.reason)} in line {stop.line}")
   }
 }
