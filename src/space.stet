@@ -1,5 +1,5 @@
 // The descriptors and strings in one machine's RAM. layout.stet has the map.
-part audit, costs, rules, search, short_let, sweep
+part audit, costs, dump, rules, search, short_let, sweep
 part proofs/changes, proofs/packing, proofs/search, proofs/short_let, proofs/tally
 
 import ./cycles { Step, Work }

@@ -55,6 +55,29 @@ expect littered(:searched).usage()
 expect littered(:linked).usage()
   == Usage { strings: 3, text_bytes: 11, link_bytes: 6, spare_bytes: 13 }
 
+test "with links, a dump shows each string and its trailer" {
+  space = littered(:linked)
+  expect space.dump().map(row => (row.address, copy row.bytes, row.content)) == [
+    (37, concat(["KEY", [6, 0]]), :live(2)),
+    (32, concat(["OWL", [3, 0xff]]), :dead),
+    (26, concat(["OWLS", [0, 0]]), :live(0)),
+    (20, concat(["MOON", [3, 0]]), :live(1)),
+    (12, List.filled(8, u8(0)), :free),
+  ]
+}
+
+test "without them, each run of garbage is one row, even beside the free space" {
+  var space = littered(:searched), work = Work()
+  for slot in 1..=2 { space.release(slot, edit work) }
+  expect space.dump().map(row => (row.address, row.bytes.size, row.content))
+    == [(36, 6, :garbage), (32, 4, :live(0)), (28, 4, :garbage), (12, 16, :free)]
+}
+
+test "a dump ends with the free space, even if there's none" {
+  space = Space(each(Design.all), 1, 0)
+  expect space.dump() == [Row { address: 3, bytes: [], content: :free }]
+}
+
 test "the old collector reads every descriptor for each string, and once more to finish" {
   var space = littered(:searched)
   work = space.collect()
@@ -237,6 +260,12 @@ test "strings agree with plain lists, and links stay sound" (
 
     expect space.is_sound()
     for slot, text in model { expect space.text(slot) == text }
+
+    listed = space.dump()
+    expect listed.reversed().flat_map(row => copy row.bytes) == space.ram[12..]
+    for slot, text in model {
+      expect listed.count(row => row.content == :live(slot)) == min(text.size, 1)
+    }
   }
 }
 

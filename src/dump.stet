@@ -1,0 +1,57 @@
+// Lists what's in the string space, knowing only what's in RAM. Like the audit, it isn't part of
+// the machine, and costs no cycles.
+part of space
+
+// Only links can tell one dead string from the next. Without them, a run of dead ones is `garbage`.
+pub type Content = live(Slot) | dead | garbage | free
+
+// A string's bytes include its trailer.
+pub data Row { address: Size, bytes: [u8], content: Content }
+
+// The rows go from the top of the string space down, and the last is the free space.
+pub fn Space.dump(self) -> List<Row> {
+  var listed = match @design {
+    :searched => @rows_by_searching()
+    :linked => @rows_by_sweeping()
+  }
+
+  listed.push(@row(@descriptors * descriptor_bytes, @bottom, :free))
+  listed
+}
+
+fn Space.row(self, start: Size, end: Size, content: Content) -> Row {
+  Row { address: start, bytes: @ram[start..end], content }
+}
+
+fn Space.rows_by_searching(self) -> List<Row> {
+  next_down = search_below_each(@ram[..@descriptors * descriptor_bytes], u16(@ram.size))
+  var listed = List<Row>(), end: Size = @ram.size, slot = next_down[@descriptors]
+  while slot != no_string {
+    string_end = @address(slot) + @length(slot)
+    if string_end < end { listed.push(@row(string_end, end, :garbage)) }
+    end = @address(slot)
+    listed.push(@row(end, string_end, :live(slot)))
+    slot = next_down[slot]
+  }
+
+  if @bottom < end { listed.push(@row(@bottom, end, :garbage)) }
+  listed
+}
+
+fn Space.rows_by_sweeping(self) -> List<Row> {
+  var listed = List<Row>(), end: Size = @ram.size
+  while end > @bottom {
+    row = match Trailer.of_word(@ram.load_le16(end - trailer_bytes)) {
+      :dead(length) => @row(end - trailer_bytes - length, end, :dead)
+      :live(owner) => {
+        slot = owner / descriptor_bytes
+        @row(@address(slot), end, :live(slot))
+      }
+    }
+
+    listed.push(row)
+    end = row.address
+  }
+
+  listed
+}
