@@ -21,6 +21,7 @@ pub type Statement =
   | print(Operand)
   | repeat(Loop, body: List<Line>)
   | collect
+  | dump
 
 pub data Line { number: Number, statement: Statement }
 
@@ -33,6 +34,19 @@ pub type Program {
 }
 
 data Array { first_slot: Size, last_subscript: Number }
+
+// Each variable's name, by its slot.
+pub fn Program.names(self) -> List<Text> {
+  var names = List<Text>.filled(@variables, "")
+  for name, slot in @scalars { names[slot] = name }
+  for name, array in @arrays {
+    for subscript in 0..=array.last_subscript {
+      names[array.first_slot + subscript] = "{name}({subscript})"
+    }
+  }
+
+  names
+}
 
 // Takes the next descriptors, and returns the slot of the first.
 fn Program.add_variables(edit self, count: Size) -> Size {

@@ -159,3 +159,5 @@ test "an array is declared once, above any use, and no subscript can leave it" {
 
   expect mistake_in(numbered("DIM A$(9);{statements}")) == (place, problem)
 }
+
+expect parse(numbered("B$=B$;DIM A$(1);A$=B1$")).names() == ["B$", "A$(0)", "A$(1)", "A$", "B1$"]

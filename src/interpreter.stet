@@ -6,7 +6,7 @@
 import ./basic { Line, Number, Operand, Program, Variable }
 import ./layout { Design, Slot }
 import ./machine { Machine }
-import ./space { Part }
+import ./space { Part, Row }
 
 pub data Stop { reason: machine.Error, line: Number }
 
@@ -16,6 +16,7 @@ pub type Event =
   | pause(Design, cycles: Int, line: Number)
   | bytes_free(Design, Int)
   | stopped(Design, Stop)
+  | dump(Design, List<Row>, line: Number)
 
 // One machine's part in the run.
 pub type Run {
@@ -71,6 +72,10 @@ fn Interpreter.run_lines(edit self, lines: [Line], show: fn(Event)) {
       :collect => {
         @searched.collect(line.number, show)
         @linked.collect(line.number, show)
+      }
+      :dump => {
+        @searched.dump(line.number, show)
+        @linked.dump(line.number, show)
       }
     }
   }
@@ -160,6 +165,11 @@ fn Run.print(edit self, part: Part, expected: [u8]) {
 
   if @machine.space.bytes_of(part) != expected { panic("a machine printed the wrong line") }
   @lines_printed += 1
+}
+
+// This is all that a machine still does once it has stopped.
+fn Run.dump(self, line: Number, show: fn(Event)) {
+  show(:dump(@machine.space.design, @machine.space.dump(), line))
 }
 
 fn Run.audit(self, expected: [List<u8>]) {

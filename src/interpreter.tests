@@ -7,6 +7,7 @@ fn describe(event: Event) -> Text {
     :printed(text) => text.utf8_lossy()
     :pause(design, _, line) => "{design.name} pauses in {line}"
     :bytes_free(design, count) => "{design.name} has {count} free"
+    :dump(design, _, line) => "{design.name} dumps in {line}"
     :stopped(design, stop) => "{design.name} {stop.reason.name} in {stop.line}"
   }
 }
@@ -58,6 +59,21 @@ test "a machine that has stopped skips FRE" {
     "searched pauses in 3",
     "searched has 1 free",
   ]
+}
+
+test "dumps change nothing, not even in the free space" {
+  statements = ["A$=\"OWL\"", "B$=A$+A$", "A$=B$+\"S\"", "FRE", "B$=A$+A$+A$", "PRINT B$"]
+  var plain = "", watched = ""
+  for at, statement in statements {
+    plain.add("{at}0 {statement}\n")
+    watched.add("{at}0 {statement}\n{at}5 DUMP\n")
+  }
+
+  space_bytes = each(0..60)
+  (events, outcome) = events_of(watched, space_bytes)
+  (plain_events, plain_outcome) = events_of(plain, space_bytes)
+  expect events.filter(event => not event.contains("dumps")) == plain_events
+  expect outcome == plain_outcome
 }
 
 test "a loop includes both its numbers, and an inner one starts afresh" {

@@ -75,9 +75,10 @@ fn run_file(path: Path, name: Str, space_bytes: Size) -> u8 {
   if space_bytes > room { return refuse("{name}: {report.lack_of_ram(parsed, room)}") }
 
   Console.print("{report.program_heading(name, parsed, space_bytes)}\n")
+  names = parsed.names()
   var has_shown = false
   outcome = interpreter.run(parsed, space_bytes, event => {
-    Console.print(report.program_event(event))
+    Console.print(report.program_event(event, names))
     has_shown = true
   })
 

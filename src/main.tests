@@ -185,3 +185,19 @@ test "a program that does nothing still has its figures" with scenarios {
 test "FRE freezes the old machine for minutes, even with no garbage" with scenarios {
   check_sample("freeze")
 }
+
+test "a dump shows the garbage that each + leaves, and FRE clears it" with scenarios {
+  check_sample("heron", "--space 48")
+}
+
+test "a dump names the elements of an array, and leaves out empty strings" with scenarios {
+  check_sample("join", "--space 26")
+}
+
+test "a machine that has run out still shows its string space" with scenarios {
+  check_sample("tight", "--space 16", exit_code: 1)
+}
+
+test "a join of over 255 bytes stops both machines, and nothing more is run" with scenarios {
+  check_sample("long", exit_code: 1)
+}

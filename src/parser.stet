@@ -145,6 +145,7 @@ fn Parser.declare_array(edit self, edit tokens: Tokens) {
 
 fn Parser.statement(edit self, edit tokens: Tokens) -> Statement {
   if tokens.eat("FRE") { return :collect }
+  if tokens.eat("DUMP") { return :dump }
   if tokens.eat("PRINT") { return :print(@operand(edit tokens)) }
 
   missing: Problem = if tokens.eat("LET") { :no_variable } else { :no_statement }

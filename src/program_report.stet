@@ -4,6 +4,7 @@ part of report
 import printf
 import ./basic { Program }
 import ./interpreter
+import ./space { Row }
 
 // `room` is what the descriptors leave of RAM, which is negative if they don't fit themselves.
 pub fn lack_of_ram(program: Program, room: Int) -> Text {
@@ -19,15 +20,44 @@ pub fn program_heading(file_name: Str, program: Program, space_bytes: Size) -> T
     """
 }
 
-pub fn program_event(event: interpreter.Event) -> Text {
+// `names` has each variable's name, by its slot.
+pub fn program_event(event: interpreter.Event, names: [Text]) -> Text {
   match event {
     :printed(text) => "  {ascii(text)}"
     :pause(design, cycle_count, line) =>
       aside(design, "frozen for {clock_time(cycle_count)} in line {line}")
     :bytes_free(design, count) => aside(design, "{counted(count, "byte")} free")
     :stopped(design, stop) => aside(design, "{complaint(stop.reason)} in line {stop.line}")
+    :dump(design, rows, line) => {
+      lines = rows.map(row => "\n  {address_text(row.address)}  {row_text(design, row, names)}")
+      "String space at line {line} ({title(design)}):{lines.join("")}"
+    }
   }
 }
+
+fn row_text(design: Design, row: Row, names: [Text]) -> Text {
+  match row.content {
+    :live(slot) => {
+      descriptor = address_text(slot * layout.descriptor_bytes)
+      "{string_text(design, row.bytes)}  {names[slot]} at {descriptor}"
+    }
+    :dead => "{string_text(design, row.bytes)}  dead"
+    :garbage => "{counted(row.bytes.size, "byte")} of garbage"
+    :free => "{counted(row.bytes.size, "byte")} free"
+  }
+}
+
+// A string in quotes, and then any trailer's bytes in the order that they have in RAM.
+fn string_text(design: Design, bytes: [u8]) -> Text {
+  length = bytes.size - design.trailer_bytes
+  quoted = "\"{ascii(bytes[..length])}\""
+  [low, high] = bytes[length..] else return quoted
+  "{quoted}  {hex(low, 2)} {hex(high, 2)}"
+}
+
+fn address_text(address: Int) -> Text { "${hex(address, 4)}" }
+
+fn hex(number: Int, digits: Size) -> Text { number.hex(digits).upper_ascii() }
 
 fn ascii(text: [u8]) -> Str { text.utf8() else panic("a program's strings are ASCII") }
 
