@@ -1,6 +1,8 @@
 # Notes
 
 ## Open questions about the spec
+- "No file crashes the command", but the ticket gives no largest file, and an endless one would use
+  up memory. Here a file of over 64 MiB is refused as unreadable. Is that enough?
 - Which is "the first bad line" of a program that has an unclosed loop and a later mistake? Here
   it's the FOR. A faulty NEXT still closes a loop (the one that it names, or else the innermost), so
   that NEXT is named, and not its FOR.

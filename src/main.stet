@@ -66,10 +66,14 @@ fn run_teller(options: Options) -> u8 {
   if outcome.searched.is_running() and outcome.linked.is_running() { 0 } else { 1 }
 }
 
+// The ticket sets no limit, but without one an endless file would use up memory and crash us. This
+// is a kilobyte for every line number.
+const max_source_bytes = 64 << 20
+
 fn refuse(reason: Str) -> u8 { io.report(2, system.unquoted_line("{program}: {reason}")) }
 
 fn run_file(path: Path, name: Str, space_bytes: Size) -> u8 {
-  source = io.read(path) catch e { return refuse(e.unquoted()) }
+  source = io.read(path, max_source_bytes) catch e { return refuse(e.unquoted()) }
   parsed = basic.parse(source) catch e { return refuse("{name}:{e.place}: {e.problem.message}") }
   room = layout.max_ram_bytes - interpreter.descriptor_bytes_for(parsed)
   if space_bytes > room { return refuse("{name}: {report.lack_of_ram(parsed, room)}") }

@@ -65,6 +65,14 @@ expect_refusal 'my.bas:2:'
 cp "$PROGRAM" my.bas
 expect_refusal 'my.bas:1:'
 
+# A file may have 64 MiB. One that never ends is refused too.
+{ printf '1 REM'; head -c $((64 * 1024 * 1024 - 5)) /dev/zero; } > my.bas
+run 0
+echo >> my.bas
+expect_refusal 'my.bas: '
+ln -sf /dev/zero my.bas
+expect_refusal 'my.bas: '
+
 rm my.bas
 mkdir my.bas
 expect_refusal 'my.bas'
