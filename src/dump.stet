@@ -10,6 +10,15 @@ pub data Row { address: Size, bytes: [u8], content: Content }
 
 // The rows go from the top of the string space down, and the last is the free space.
 pub fn Space.dump(self) -> List<Row> {
+  proved require @is_laid_out()
+  claim never panics
+  claim terminates
+
+  // It shows what's really in RAM, and every byte of the string space exactly once.
+  claim @is_dump_to(3 * @descriptors, result) and has_whole_runs(result)
+  claim result.size > 0 and result[result.size - 1].content is :free
+
+  proof nothing_is_packed(self)
   var listed = match @design {
     :searched => @rows_by_searching()
     :linked => @rows_by_sweeping()
@@ -24,9 +33,22 @@ fn Space.row(self, start: Size, end: Size, content: Content) -> Row {
 }
 
 fn Space.rows_by_searching(self) -> List<Row> {
+  proved require @is_laid_out() and @design is :searched
+  claim @is_dump_to(@bottom, result) and has_whole_runs(result)
+
+  proof nothing_is_packed(self)
   next_down = search_below_each(@ram[..@descriptors * descriptor_bytes], u16(@ram.size))
+  proof searches_are_of_ram(self, next_down)
   var listed = List<Row>(), end: Size = @ram.size, slot = next_down[@descriptors]
   while slot != no_string {
+    invariant @is_dump_to(end, listed) and has_whole_runs(listed)
+    invariant listed.is_empty() or listed[listed.size - 1].content is not :garbage
+    invariant @bottom <= end <= @ram.size and @is_edge(end)
+    invariant is_next_down(@ram, @descriptors, end, slot)
+    decreases end
+
+    proof slot_is_placed(self, slot)
+    proof string_takes_its_room(self, slot)
     string_end = @address(slot) + @length(slot)
     if string_end < end { listed.push(@row(string_end, end, :garbage)) }
     end = @address(slot)
@@ -39,8 +61,16 @@ fn Space.rows_by_searching(self) -> List<Row> {
 }
 
 fn Space.rows_by_sweeping(self) -> List<Row> {
+  proved require @is_laid_out() and @design is :linked
+  claim @is_dump_to(@bottom, result)
+
+  proof nothing_is_packed(self)
   var listed = List<Row>(), end: Size = @ram.size
   while end > @bottom {
+    invariant @is_dump_to(end, listed) and @bottom <= end <= @ram.size and @is_edge(end)
+    decreases end
+
+    proof trailer_describes_row(self, end)
     row = match Trailer.of_word(@ram.load_le16(end - trailer_bytes)) {
       :dead(length) => @row(end - trailer_bytes - length, end, :dead)
       :live(owner) => {

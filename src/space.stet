@@ -1,6 +1,6 @@
 // The descriptors and strings in one machine's RAM. layout.stet has the map.
 part audit, costs, dump, rules, search, short_let, sweep
-part proofs/changes, proofs/packing, proofs/search, proofs/short_let, proofs/tally
+part proofs/changes, proofs/dump, proofs/packing, proofs/search, proofs/short_let, proofs/tally
 
 import ./cycles { Step, Work }
 import ./layout { Design, Slot, Trailer, descriptor_bytes, max_ram_bytes, max_string_bytes }
