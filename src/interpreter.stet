@@ -24,6 +24,7 @@ pub type Run {
   pub readonly lines_printed: Size = 0,
   pub readonly stop: Stop? = none,
 }
+  claim @stop is none or @machine.space.is_sound()
 
 pub data Outcome { searched: Run, linked: Run }
 
@@ -34,6 +35,9 @@ pub fn descriptor_bytes_for(program: Program) -> Size {
 
 // Passes each event to `show` as it happens, since loops can make more than memory would hold.
 pub fn run(program: Program, space_bytes: Size, show: fn(Event)) -> Outcome {
+  // Neither machine is reported without its audit, which is the only way to know this.
+  claim result.searched.machine.space.is_sound() and result.linked.machine.space.is_sound()
+
   var interpreter = Interpreter(program.variables, space_bytes)
   interpreter.run_lines(program.lines, show)
   interpreter.finish()
@@ -45,6 +49,10 @@ type Interpreter {
   expected: List<List<u8>>,  // What each variable should hold. It needs no collector.
   loop_numbers: [Number; basic.letters] = [0; basic.letters],
 }
+  // Until one of them stops, the machines hold the same strings, and so print the same lines.
+  claim if @searched.is_running() and @linked.is_running() {
+    @searched.machine.space.has_strings_of(@linked.machine.space)
+  }
 
 fn Interpreter.new(variables: Size, space_bytes: Size) -> Interpreter {
   Interpreter {
@@ -69,14 +77,8 @@ fn Interpreter.run_lines(edit self, lines: [Line], show: fn(Event)) {
         @run_lines(body, show)
         if @is_stuck() { return }
       }
-      :collect => {
-        @searched.collect(line.number, show)
-        @linked.collect(line.number, show)
-      }
-      :dump => {
-        @searched.dump(line.number, show)
-        @linked.dump(line.number, show)
-      }
+      :collect => @collect(line.number, show)
+      :dump => @dump(line.number, show)
     }
   }
 }
@@ -96,6 +98,7 @@ fn Interpreter.part_for(self, operand: Operand) -> Part {
 }
 
 fn Interpreter.let(edit self, variable: Slot, parts: [Part], line: Number, show: fn(Event)) {
+  proof space.designs_join_alike(@searched.machine.space, @linked.machine.space, parts)
   @searched.let(variable, parts, line, @expected, show)
   @linked.let(variable, parts, line, @expected, show)
   if @is_stuck() { return }
@@ -112,6 +115,17 @@ fn Interpreter.print(edit self, part: Part, show: fn(Event)) {
   show(:printed(text))
 }
 
+fn Interpreter.collect(edit self, line: Number, show: fn(Event)) {
+  @searched.collect(line, show)
+  @linked.collect(line, show)
+}
+
+// Since this only reads `self`, looking can't change anything.
+fn Interpreter.dump(self, line: Number, show: fn(Event)) {
+  @searched.dump(line, show)
+  @linked.dump(line, show)
+}
+
 fn expected_text(expected: [List<u8>], part: Part) -> [u8] {
   match part {
     :literal(listing, length) => listing[listing.size - length..]
@@ -121,6 +135,8 @@ fn expected_text(expected: [List<u8>], part: Part) -> [u8] {
 
 // A machine that has stopped was audited then.
 fn Interpreter.finish(take self) -> Outcome {
+  claim result.searched.machine.space.is_sound() and result.linked.machine.space.is_sound()
+
   if @searched.is_running() { @searched.audit(@expected) }
   if @linked.is_running() { @linked.audit(@expected) }
   Outcome { searched: take @searched, linked: take @linked }
@@ -137,6 +153,26 @@ fn Run.let(
   expected: [List<u8>],
   show: fn(Event),
 ) {
+  spec was = old @machine.space
+
+  // A machine either carries out the statement, or stops with no string changed.
+  claim if @is_running() {
+    @machine.space.string(variable) == was.joined(parts)
+      and @machine.space.changes_only(was, variable)
+  } else {
+    @machine.space.changes_nothing(was)
+  }
+
+  // It only stops if it has to, and then stays as it is.
+  claim if (old self).is_running() and @stop is some(stop) {
+    stop.line == line and match stop.reason {
+      :string_too_long => was.joined(parts).size > 255
+      :out_of_space => any done in 0..parts.size { machine.lacks_room(was, parts, done) }
+    }
+  }
+
+  claim (old self).is_running() or identical(self, old self)
+
   if not @is_running() { return }
 
   @machine.let(variable, parts) catch reason {
@@ -149,6 +185,9 @@ fn Run.let(
 }
 
 fn Run.collect(edit self, line: Number, show: fn(Event)) {
+  claim @machine.space.changes_nothing(old @machine.space) and @stop == old @stop
+  claim (old self).is_running() or identical(self, old self)
+
   if not @is_running() { return }
 
   @machine.collect()
@@ -173,6 +212,9 @@ fn Run.dump(self, line: Number, show: fn(Event)) {
 }
 
 fn Run.audit(self, expected: [List<u8>]) {
+  claim @machine.space.is_sound()
+  claim every variable, text in expected { @machine.space.string(variable) == text }
+
   if not @machine.space.is_sound() { panic("the string space is damaged") }
   for variable, text in expected {
     if @machine.space.text(variable) != text { panic("a live string has changed") }
