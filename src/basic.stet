@@ -12,7 +12,7 @@ pub data Loop { letter: Letter, first: Number, last: Number }
 
 // A variable, by the position of its descriptor. If its subscript is a loop's letter, that loop's
 // number has to be added.
-pub data Variable { slot: Size, subscript: Letter? = none }
+pub data Variable { slot: Int, subscript: Letter? = none }
 
 pub type Operand = literal([u8]) | variable(Variable)
 

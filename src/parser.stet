@@ -33,9 +33,15 @@ pub table Problem  | message: Str {
 pub data Mistake { place: Size, problem: Problem }
 
 pub fn parse(source: [u8]) -> Program {
+  // Only the count of variables could overflow, and there are too few names for that.
+  claim never panics except [Program.add_variables]
+  claim terminates
+
   unclosed = first_unclosed_loop(source)
   var parser = Parser {}, lines = Lines { rest: source }
   while lines.next() is some(text) {
+    decreases lines.rest.size
+
     parser.add_line(text) catch problem { fail Mistake { place: lines.place, problem } }
     if lines.place == unclosed { fail Mistake { place: lines.place, problem: :unclosed_loop } }
   }
@@ -49,6 +55,8 @@ pub fn parse(source: [u8]) -> Program {
 fn first_unclosed_loop(source: [u8]) -> Size? {
   var open = List<(Letter?, Size)>(), lines = Lines { rest: source }
   while lines.next() is some(text) {
+    decreases lines.rest.size
+
     var tokens = Tokens { rest: text }
     _ = tokens.digits()
     if tokens.eat("FOR") {
@@ -67,10 +75,13 @@ fn first_unclosed_loop(source: [u8]) -> Size? {
 
 // The lines of a file that aren't blank. `place` is that of the latest.
 type Lines { rest: [u8], place: Size = 0 }
+  claim @place + @rest.size <= 1 << 56
 
 const blanks = ascii_set(" \t")
 
 fn Lines.next(edit self) -> [u8]? {
+  claim result is none or @rest.size < old @rest.size
+
   while not @rest.is_empty() {
     (line, after) = @rest.cut('\n')
     @rest = after else []
@@ -152,11 +163,18 @@ fn Parser.statement(edit self, edit tokens: Tokens) -> Statement {
   target = @variable(edit tokens) else fail missing
   if not tokens.eat("=") { fail Problem.no_equals }
   var operands: List<Operand> = [@operand(edit tokens)]
-  while tokens.eat("+") { operands.push(@operand(edit tokens)) }
+  while tokens.eat("+") {
+    decreases tokens.rest.size
+
+    operands.push(@operand(edit tokens))
+  }
+
   :let(target, operands)
 }
 
 fn Parser.operand(edit self, edit tokens: Tokens) -> Operand {
+  claim tokens.rest.size <= old tokens.rest.size
+
   if tokens.literal() is some(text) { return :literal(text) }
   :variable(@variable(edit tokens) else fail Problem.no_part)
 }
@@ -199,6 +217,8 @@ fn Tokens.skip_spaces(edit self) { @rest = @rest[@rest.skip(0, " ")..] }
 fn Tokens.is_at_end(self) -> Bool { @rest.skip(0, " ") == @rest.size }
 
 fn Tokens.eat(edit self, word: Str) -> Bool {
+  claim @rest.size <= old @rest.size - if result { word.size } else { 0 }
+
   @skip_spaces()
   @rest = @rest.strip_prefix(word) else return false
   true
