@@ -18,7 +18,6 @@ pub fn Space.dump(self) -> List<Row> {
   claim @is_dump_to(3 * @descriptors, result) and has_whole_runs(result)
   claim result.size > 0 and result[result.size - 1].content is :free
 
-  proof nothing_is_packed(self)
   var listed = match @design {
     :searched => @rows_by_searching()
     :linked => @rows_by_sweeping()
@@ -38,7 +37,6 @@ fn Space.rows_by_searching(self) -> List<Row> {
 
   proof nothing_is_packed(self)
   next_down = search_below_each(@ram[..@descriptors * descriptor_bytes], u16(@ram.size))
-  proof searches_are_of_ram(self, next_down)
   var listed = List<Row>(), end: Size = @ram.size, slot = next_down[@descriptors]
   while slot != no_string {
     invariant @is_dump_to(end, listed) and has_whole_runs(listed)
@@ -64,7 +62,6 @@ fn Space.rows_by_sweeping(self) -> List<Row> {
   proved require @is_laid_out() and @design is :linked
   claim @is_dump_to(@bottom, result)
 
-  proof nothing_is_packed(self)
   var listed = List<Row>(), end: Size = @ram.size
   while end > @bottom {
     invariant @is_dump_to(end, listed) and @bottom <= end <= @ram.size and @is_edge(end)

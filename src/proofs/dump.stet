@@ -53,6 +53,4 @@ proof fn trailer_describes_row(space: Space, end: Int) {
     start = space.span(word / 3).start
     space.owns(word / 3, end) and space.bottom <= start and space.is_edge(start)
   }
-
-  prove space.is_live_at(end - 1) or covers(space.garbage, end - 1)
 }
