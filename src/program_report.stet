@@ -14,9 +14,10 @@ pub fn lack_of_ram(program: Program, room: Int) -> Text {
 }
 
 pub fn program_heading(file_name: Str, program: Program, space_bytes: Size) -> Text {
+  variables = counted(program.variables, "variable")
   """
     {banner(space_bytes)}
-    Running {printf.replace_control_chars(file_name)}, with {counted(program.variables, "variable")}.
+    Running {printf.replace_control_chars(file_name)}, with {variables}.
     """
 }
 
