@@ -37,9 +37,61 @@ Other things to try:
     tmp/freeze --space 30000                  # room for the strings, but not for their links
     tmp/freeze --seed 7                       # other fortunes
 
-It exits with 1 if a machine ran out of string space, and with 2 for a bad option. On a real
+It exits with 1 if a machine had to stop, and with 2 for a bad option or program. On a real
 computer with four cores and AVX-512, the default run takes about 3 ms. A long one with nearly all
 of RAM in use (`--cards 4000 --space 53000 --visitors 20000`) takes about 0.12 s and 1.5 MB.
+
+## Running your own program
+`--run FILE` runs a small BASIC program on both machines, in place of the teller. Its only other
+option is `--space`. This is test/programs/heron.bas:
+
+    10 REM EACH + LEAVES GARBAGE
+    20 LET A$ = "IDLE " + "HERON"
+    30 B$ = "EEL"
+    40 B$ = B$ + "S"
+    50 PRINT A$
+    60 DUMP
+    70 FRE
+    80 DUMP
+
+With `--space 48`, its first DUMP shows this, from the top of string space down. The two bytes after
+a live string are its back-link, low byte first. After a dead one, they're its length and $FF.
+
+    String space at line 60 (old search):
+      $0034  5 bytes of garbage
+      $002A  "IDLE HERON"  A$ at $0000
+      $0024  6 bytes of garbage
+      $0020  "EELS"  B$ at $0003
+      $0009  23 bytes free
+    String space at line 60 (back-links):
+      $0032  "IDLE "  05 FF  dead
+      $0026  "IDLE HERON"  00 00  A$ at $0000
+      $0021  "EEL"  03 FF  dead
+      $001C  "EEL"  03 FF  dead
+      $0016  "EELS"  03 00  B$ at $0003
+      $0009  13 bytes free
+
+Each line has a number, higher than the last, and one statement. Numbers are 0 to 65535, and spaces
+are optional.
+
+| Statement | What it does |
+|-|-|
+| `REM anything` | Nothing. |
+| `DIM A$(9)` | Declares elements 0 to 9, once, above any use. |
+| `LET A$ = part + part ...` | Joins one part or more. `LET` is optional. |
+| `PRINT part` | Prints it. |
+| `FOR I = 1 TO 9` | Counts up, repeating down to its `NEXT` or `NEXT I`. Loops may nest. |
+| `FRE` | Collects now, and shows the bytes then free. |
+| `DUMP` | Shows each machine's string space. |
+
+A name is a capital, perhaps another capital or a digit, and `$`. A variable is a name or an array's
+element, and starts empty. A subscript is a number, or an enclosing loop's letter. A part is a
+variable, or up to 255 printable ASCII characters in quotes. Variables get descriptors from $0000 in
+order of first mention, and an array gets all of its own at its DIM.
+
+A machine stops if it runs out of space, or a join would pass 255 bytes. It then skips everything
+but DUMP, and the run ends when both have stopped. Any other mistake is refused before anything
+runs, by its place in the file, as in `bad.bas:5`. A file may have up to 64 MiB.
 
 ## How it works
 A string variable is a descriptor of three bytes: a length and an address. Strings pile up from the
@@ -55,6 +107,8 @@ Those reads all really happen. To get through them, the real computer makes a co
 side by side, in vector lanes and on every core, and runs the two machines at the same time.
 
 src/layout.stet has the memory map, src/cycles.stet the prices, and src/words.stet the prophecies.
+Your own program is read by src/parser.stet and run by src/interpreter.stet, and src/dump.stet lists
+the string space.
 
 ## How far to trust it
 **Proved,** for both machines, any size of RAM and any LET, in the tuned code that really runs:
@@ -66,8 +120,15 @@ src/layout.stet has the memory map, src/cycles.stet the prices, and src/words.st
 - A LET that succeeds gives its variable the joined parts, and changes no other. The short LET's
   copies of 64 bytes only ever spill into free space.
 - A LET that fails changes no string. It only runs out of space if the live strings leave no room
-  for one of its joins, and a machine stops for no other reason.
-- So the same statements leave the same strings on both machines, until one runs out.
+  for one of its joins. A machine stops for no other reason, unless your program's LET would
+  make over 255 bytes.
+- So the same statements leave the same strings on both machines, until one stops.
+- FRE changes no string, frees all the garbage and counts as one pause.
+- A dump's rows cover every byte of the string space once, from the top down. Each has the bytes
+  that are in RAM, and is what it says: that descriptor's string, one dead string, a whole run of
+  garbage, or the free space. A dump can only read the machine. Printing the rows is only tested.
+- Parsing ends on any file, and doesn't panic unless its count of variables overflows, which there
+  are too few names for. Which programs it accepts, and what it takes them to mean, is only tested.
 - Each of the old collector's vector searches finds the highest string below its limit.
 - A collection counts the steps that it would take a string at a time. A LET that succeeds counts
   the same steps and uses the same room by its short path as by its long one. Recording a pause
@@ -76,14 +137,16 @@ src/layout.stet has the memory map, src/cycles.stet the prices, and src/words.st
   beyond where it stopped. The pauses that it lists are those that it adds to the count and the total.
 - The counts of live strings, text bytes and link bytes are those of the descriptors in RAM.
 
-The main claims are on `Machine`, `Machine.let`, `Space.collect` and `Run.step`. src/rules.stet and
-src/costs.stet define their terms, and src/proofs/ has the lemmas.
+The main claims are on `Machine`, `Machine.let`, `Space.collect`, `Space.dump`, `Run.step` and
+`Run.let`. src/rules.stet, src/costs.stet and src/proofs/dump.stet define their terms, and
+src/proofs/ has the lemmas.
 
 **Where the proofs stop:**
-- They're about calls that return. The collectors, joins, hand-overs, releases and both paths of
-  LET are proved not to panic on valid arguments, unless a count of steps, cycles or pauses
-  overflows. The code around them isn't. A LET that names a variable or a literal that isn't there
-  panics, and so would a session whose teller made a string of over 255 bytes.
+- They're about calls that return. The collectors, joins, hand-overs, releases, dumps and both paths
+  of LET are proved not to panic on valid arguments, unless a count of steps, cycles or pauses
+  overflows. The code around them isn't, and that includes the interpreter. A LET that names a
+  variable or a literal that isn't there panics, and so would a session whose teller made a string
+  of over 255 bytes.
 - Once nobody is watching, each machine has its own copy of the teller. The compiler keeps her from
   reading anything outside herself, but that the two copies make the same statements is only tested.
 - The counts are proved to be right, but not that this program does all the reading that it counts.
@@ -94,15 +157,20 @@ src/costs.stet define their terms, and src/proofs/ has the lemmas.
 machine prints, and each string that it holds when it finishes or runs out of space. At that point
 an audit checks every back-link too. A difference would be a panic. It's proved that a print
 statement compares its line, that finishing and running out compare the strings, and that no machine
-is reported without its audit. What the audit and that comparison accept isn't proved, so tests spoil
-a machine, to see that each of those checks can fail.
+is reported without its audit. What the audit and that comparison accept isn't proved, so tests
+spoil a machine, to see that each of those checks can fail. Your own program gets the same checks,
+against a plain record of its variables. There it's proved that no machine is reported without its
+audit, and that the lines and strings are compared is tested.
 
 **Only tested:**
 - The teller and the audit agree with plain versions of them, and a collection passes the audit.
 - A session passes every statement to the machines, and less room never changes a fortune.
 - Each collection's work reaches the report, at prices that match formulas worked out by hand.
 - A transcript shows just the pauses that the figures describe.
+- No subscript of an accepted program leaves its array, and a refusal names the first bad line.
+- Generated programs show the same lines, pauses and dumps as a plain model of both machines, down
+  to the text of each dead string.
 - The report's wording and figures, its message for running out, and the exit codes.
 
 The proved code is also tested against plain models, on generated programs. The scripts in test/
-run the built program with all of RAM in use, and on one, two and four cores.
+run the built program with all of RAM in use, on one, two and four cores, and on the largest files.
