@@ -1,13 +1,10 @@
 # Notes
 
 ## Open questions about the spec
-- "No file crashes the command", but the ticket gives no largest file, and an endless one would use
-  up memory. Here a file of over 64 MiB is refused as unreadable. Is that enough?
-- Which is "the first bad line" of a program that has an unclosed loop and a later mistake? Here
-  it's the FOR. A faulty NEXT still closes a loop (the one that it names, or else the innermost), so
-  that NEXT is named, and not its FOR.
-- An array is declared "once". Here that means by one line of the text, so a DIM may be inside a
-  loop, and does nothing as the loop repeats. A 1979 BASIC would have refused the second pass.
+- What does a CUT of just one byte leave, with back-links? A dead marker takes two, and the ticket's
+  cases all cut more. Here it leaves a filler, the byte $FE, which costs as much to write as a dead
+  marker. A dump shows each filler in a row of its own, as `1 byte of garbage`.
+- And a CUT of two bytes? Here it leaves a dead string with no text, shown as `""  00 FF  dead`.
 
 ## Rules that must always hold
 These hold for the teller, and for any program that's given to `--run`.
@@ -22,6 +19,10 @@ These hold for the teller, and for any program that's given to `--run`.
 7. A dump shows what's really in RAM, and accounts for every byte of string space exactly once.
    Looking changes no string, address or figure.
 8. No file crashes the command. A program is either refused before any of it runs, or run.
+9. After a CUT, each running machine's variable holds just the characters that were to be kept, and
+   no other variable's text has changed.
+10. A CUT never stops a machine, however full its string space is.
+11. The teller, and programs without CUT, pay nothing for it, in their reports or in real time.
 
 ## Other rules
 - A machine that runs out of space stops, and so does one whose join would pass 255 bytes. The other
@@ -46,3 +47,11 @@ These hold for the teller, and for any program that's given to `--run`.
   A tab is only allowed in a REM, which may hold any bytes, or in a blank line. Numbers may have
   leading zeros, and the last line needs no line end.
 - A program's output is printed as it runs, and nothing limits how long that takes.
+- A file of over 64 MiB is refused as unreadable.
+- An unclosed FOR is named ahead of a later mistake. A faulty NEXT still closes a loop (the one that
+  it names, or else the innermost), so that NEXT is named, and not its FOR.
+- A DIM inside a loop is one declaration, and clears nothing as the loop repeats.
+- A CUT costs 250 cycles, even if it cuts nothing. With links, shortening a string also writes a
+  back-link and a dead marker, and cutting it to 0 writes just the dead marker.
+- The sweep pays for a filler as for a trailer. If the filler and the byte below it spell a
+  descriptor's address, which takes over 21,000 variables, it also pays to read that descriptor.
