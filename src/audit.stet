@@ -21,20 +21,22 @@ pub fn Space.is_sound(self) -> Bool {
 }
 
 // Walks down from the top, which has to end exactly at the bottom, and counts the live strings that
-// it meets. Returns none if a trailer is neither a dead marker nor a link to its string's owner.
+// it meets. Returns none if it meets anything but a dead marker, a true back-link or a filler.
 fn Space.sound_links(self) -> Int? {
   var end: Int = @ram.size, links = 0
   while end > @bottom {
-    end -= 2
-    if end <= @bottom { return none }
-    if @ram[end + 1] == 0xff {
-      end -= @ram[end]
-    } else {
-      at = @word_at(end)
-      if at % 3 != 0 or at >= @descriptors * 3 { return none }
-      if @word_at(at + 1) + @ram[at] != end { return none }
-      end -= @ram[at]
+    trailer = end - 2
+    if trailer <= @bottom { return none }
+    at = @word_at(trailer)
+    if @ram[end - 1] == 0xff {
+      end = trailer - @ram[trailer]
+    } else if at % 3 == 0 and at < @descriptors * 3 and @word_at(at + 1) + @ram[at] == trailer {
+      end = trailer - @ram[at]
       links += 1
+    } else if @ram[end - 1] == 0xfe {
+      end -= 1
+    } else {
+      return none
     }
   }
 

@@ -3,7 +3,7 @@
 part of space
 
 // Only links can tell one dead string from the next. Without them, a run of dead ones is `garbage`.
-pub type Content = live(Slot) | dead | garbage | free
+pub type Content = live(Slot) | dead | filler | garbage | free
 
 // A string's bytes include its trailer.
 pub data Row { address: Size, bytes: [u8], content: Content }
@@ -70,6 +70,7 @@ fn Space.rows_by_sweeping(self) -> List<Row> {
     proof trailer_describes_row(self, end)
     row = match Trailer.of_word(@ram.load_le16(end - trailer_bytes)) {
       :dead(length) => @row(end - trailer_bytes - length, end, :dead)
+      :live(owner) if is_filler(@ram, @descriptors, owner, end) => @row(end - 1, end, :filler)
       :live(owner) => {
         slot = owner / descriptor_bytes
         @row(@address(slot), end, :live(slot))

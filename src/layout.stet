@@ -10,12 +10,19 @@
 //
 //   H E R O N  low  high   a live string, and the address of the descriptor that owns it
 //   H E R O N   5   $FF    a dead string, its length, and the dead marker
+//
+// A CUT of one byte leaves no room for a dead string's trailer, so that byte becomes a filler:
+//
+//   H E R O  low  high  $FE
 
 pub const max_ram_bytes = 0xff00
 pub const descriptor_bytes = 3
 pub const max_descriptors = max_ram_bytes / descriptor_bytes
 pub const max_string_bytes = 255
 const dead_marker = 0xff
+
+// Any other byte can end a back-link. This one does so least often: only in the last page of RAM.
+pub const filler = 0xfe
 
 pub table Design | trailer_bytes: Size {
   searched       | 0

@@ -43,7 +43,7 @@ fn row_text(design: Design, row: Row, names: [Text]) -> Text {
       "{string_text(design, row.bytes)}  {names[slot]} at {descriptor}"
     }
     :dead => "{string_text(design, row.bytes)}  dead"
-    :garbage => "{counted(row.bytes.size, "byte")} of garbage"
+    :garbage | :filler => "{counted(row.bytes.size, "byte")} of garbage"
     :free => "{counted(row.bytes.size, "byte")} free"
   }
 }

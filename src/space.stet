@@ -3,7 +3,9 @@ part audit, costs, dump, rules, search, short_let, sweep
 part proofs/changes, proofs/dump, proofs/packing, proofs/search, proofs/short_let, proofs/tally
 
 import ./cycles { Step, Work }
-import ./layout { Design, Slot, Trailer, descriptor_bytes, max_ram_bytes, max_string_bytes }
+import ./layout {
+  Address, Design, Slot, Trailer, descriptor_bytes, max_ram_bytes, max_string_bytes,
+}
 
 pub type Space {
   pub readonly design: Design,

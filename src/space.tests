@@ -126,6 +126,42 @@ test "the new collector reads each trailer once, and only the descriptors that t
   expect work.count(:move_string) == 2 and work.count(:copy_byte) == 12
 }
 
+// Leaves a filler at the top of RAM, and the slot's OWL below it.
+fn below_filler(descriptors: Size, slot: Slot) -> Space {
+  var space = Space(:linked, descriptors, 12)
+  space.bottom -= 1
+  space.ram[space.bottom] = 0xfe
+  space.append(slot, "OWL")
+  space
+}
+
+test "a filler is one byte of garbage to the audit, the dump and the sweep" {
+  var space = below_filler(2, 1)
+  expect space.is_sound()
+  expect space.dump().map(row => (row.address, row.bytes.size, row.content))
+    == [(17, 1, :filler), (12, 5, :live(1)), (6, 6, :free)]
+
+  work = space.collect()
+  expect space.ram[space.bottom..] == concat(["OWL", [3, 0]]) and space.text(1) == "OWL"
+  expect work.count(:read_trailer) == 2 and work.count(:read_descriptor) == 1
+}
+
+test "a filler that looks like a back-link is told from a true one by the descriptor" {
+  // OWL's link is $0102, so its high byte and the filler spell $FE01. So does EEL's link.
+  (owl, eel) = (0x0102 / 3, 0xfe01 / 3)
+  var space = below_filler(eel + 1, owl)
+  space.append(eel, "EEL")
+  expect space.ram[space.bottom..] == concat(["EEL", [1, 0xfe], "OWL", [2, 1], [0xfe]])
+  expect space.is_sound() and space.plain_is_sound()
+  expect space.dump().map(row => row.content) == [:filler, :live(owl), :live(eel), :free]
+
+  var plain = copy space
+  work = space.collect()
+  expect space.text(owl) == "OWL" and space.text(eel) == "EEL" and space.free_bytes() == 2
+  expect work.count(:read_trailer) == 3 and work.count(:read_descriptor) == 3
+  expect work == plain.plain_collect() and space == plain
+}
+
 test "a space of no bytes can be collected" {
   var space = Space(each(Design.all), 1, 0)
   expect space.collect().count(:move_string) == 0 and space.free_bytes() == 0
@@ -168,6 +204,12 @@ fn Space.plain_is_sound(self) -> Bool {
   is_linked = @design is :linked
   var end: Int = @ram.size
   while end > @bottom {
+    if is_linked and @ram[end - 1] == 0xfe and not owners.has(end - 2) {
+      end -= 1
+      if end == @bottom { return false }  // A filler lies above the string that it was cut from.
+      continue
+    }
+
     if is_linked { end -= 2 }
     if end <= @bottom { return false }
     if owners.swap_remove(end) is some(at) {
@@ -287,6 +329,11 @@ fn Space.plain_collect(edit self) -> Work {
       work.add(:read_trailer)
       match Trailer.of_word(@ram.load_le16(end)) {
         :dead(length) => end -= length
+        :live(owner) if owner % 3 != 0 or owner >= @descriptors * 3 => end += 1
+        :live(owner) if @address(owner / 3) + @length(owner / 3) != end => {
+          work.add(:read_descriptor)
+          end += 1
+        }
         :live(owner) => {
           work.add(:read_descriptor)
           end -= @length(owner / 3)

@@ -4,6 +4,18 @@ part of space
 
 const trailer_bytes = Design.linked.trailer_bytes
 
+// The two bytes below `end` read as a back-link to `owner`. Is the last of them really a filler? A
+// true back-link leads to a descriptor whose string ends there, and no string ends at a filler.
+inline fn is_filler(ram: [u8], descriptors: Size, owner: Address, end: Size) -> Bool {
+  if owner / 256 != layout.filler { return false }
+  not is_descriptor(owner, descriptors)
+    or Int(ram.load_le16(owner + 1)) + ram[owner] + trailer_bytes != end
+}
+
+fn is_descriptor(at: Address, descriptors: Size) -> Bool {
+  at % descriptor_bytes == 0 and at / descriptor_bytes < descriptors
+}
+
 fn Space.collect_by_sweeping(edit self, edit work: Work) {
   proved require @is_laid_out() and @design is :linked
   claim @has_shape_of(old self) and is_packed(old self, @ram, old @bottom, @bottom)
@@ -34,8 +46,14 @@ fn Space.collect_by_sweeping(edit self, edit work: Work) {
 
         unswept_end -= trailer_bytes + length
       }
+      :live(owner) if is_filler(@ram, @descriptors, owner, unswept_end) => {
+        work.add(:read_trailer)
+        if is_descriptor(owner, @descriptors) { work.add(:read_descriptor) }
+        unswept_end -= 1
+      }
       :live(_) => {
-        stretch = follow_links(edit @ram, unswept_end, lowest, @bottom - unswept_end, was)
+        distance = @bottom - unswept_end
+        stretch = follow_links(edit @ram, @descriptors, unswept_end, lowest, distance, was)
         work.add(:read_trailer, stretch.strings)
         work.add(:read_descriptor, stretch.strings)
         @pack(stretch, was, edit work)
@@ -45,10 +63,11 @@ fn Space.collect_by_sweeping(edit self, edit work: Work) {
   }
 }
 
-// Sweeps down from `end` as far as the first dead string, and adds `distance` to the address in the
+// Sweeps down from `end` as far as the first garbage, and adds `distance` to the address in the
 // descriptor of each live one.
 fn follow_links(
   edit ram: [u8],
+  descriptors: Size,
   end: Size,
   lowest: Size,
   distance: Size,
@@ -71,6 +90,7 @@ fn follow_links(
     proof trailer_is_right(was, ram, start, end, distance)
     ram.prefetch(start - 256)  // Processors fetch ahead less well going down than going up.
     :live(owner) = Trailer.of_word(ram.load_le16(start - trailer_bytes)) else break
+    if is_filler(ram, descriptors, owner, start) { break }
     proof descriptor_is_unmended(was, ram, start, end, distance, owner / 3)
     address = Int(ram.load_le16(owner + 1))
     if address + ram[owner] + trailer_bytes != start {

@@ -8,7 +8,8 @@ spec fn Space.is_true_row(self, row: Row) -> Bool {
     and row.bytes == bytes_in(@ram, span.start, span.end)
     and match row.content {
       :live(slot) => slot < @descriptors and length_in(@ram, slot) > 0 and span == @span(slot)
-      :dead => @design is :linked and @garbage.has(span)
+      :dead => @design is :linked and @garbage.has(span) and row.bytes.size >= 2
+      :filler => @design is :linked and @garbage.has(span) and row.bytes.size == 1
       :garbage => @design is :searched
         and @bottom <= span.start < span.end
         and every slot in 0..@descriptors { span.is_apart_from(@span(slot)) }
