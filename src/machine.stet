@@ -151,6 +151,7 @@ fn Machine.let_join_by_join(edit self, variable: Slot, parts: [Part]) {
     invariant @other_work.has_added(
       old @other_work,
       joins: done,
+      cuts: 0,
       bytes: was.made_by(parts, done).sum(),
       trailers: if was.design is :linked {
         max(2 * was.made_by(parts, done).size - 1, 0)
@@ -208,12 +209,15 @@ fn join_making_room(edit ram: Space, slot: Slot, part: Part, edit pauses: Pauses
     work.has_added(
       old work,
       joins: 1,
+      cuts: 0,
       bytes: made,
       trailers: trailers_for(ram.design, replaced) + trailers_for(ram.design, made),
     )
   }
 
-  claim if fails { work.has_added(old work, joins: 1, bytes: 0, trailers: 0) }
+  claim if fails {
+    work.has_added(old work, joins: 1, cuts: 0, bytes: 0, trailers: 0)
+  }
 
   spec needed = footprint((old ram).design, made)
   spec collects = made <= 255 and needed > (old ram).free_bytes()
@@ -242,6 +246,18 @@ fn join_making_room(edit ram: Space, slot: Slot, part: Part, edit pauses: Pauses
   if not ram.has_room(length) { pauses.record(ram.collect()) }
   if not ram.has_room(length) { fail Error.out_of_space }
   ram.join(slot, part, edit work)
+}
+
+// Runs CUT variable$, keep. It needs no room, so it can't fail and never collects.
+pub fn Machine.cut(edit self, variable: Slot, keep: Size) {
+  spec was = old @space
+  require variable < @variables()
+  claim never panics except [Work.add]
+  claim @space.is_cut_from(was, variable, keep)
+  claim @space.free_bytes() == was.free_bytes() and @pauses == old @pauses
+  claim was.is_cost_of_cut(variable, keep, old @other_work, @other_work)
+
+  @space.cut(variable, keep, edit @other_work)
 }
 
 // Runs FRE, which collects whether or not there's any garbage.

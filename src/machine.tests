@@ -193,3 +193,19 @@ test "a descriptor in the last page of RAM keeps its string through collections"
   expect machine.pauses.count > 0 and machine.space.is_sound()
   expect machine.space.text(variables - 1) == "WET WET WET OWL"
 }
+
+test "a string that fills the space can be cut a byte at a time, whatever its back-link is" {
+  // With a filler, the second link spells the address of the third's descriptor, which is $FE01.
+  variable = each(0, 0x0102, 0xfe01) / 3
+  design = each(Design.all)
+  var machine = Machine(design, 21_745, 9 + design.trailer_bytes)
+  machine.let(variable, [literal("PAPER EEL")])
+  for keep in reverse 1..9 {
+    machine.cut(variable, keep)
+    expect machine.space.text(variable) == "PAPER EEL"[..keep] and machine.space.is_sound()
+  }
+
+  expect machine.pauses.count == 0 and machine.space.free_bytes() == 0
+  machine.collect()
+  expect machine.space.text(variable) == "P" and machine.space.free_bytes() == 8
+}

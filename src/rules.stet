@@ -70,6 +70,14 @@ pub spec fn Space.changes_only(self, was: Space, slot: Int) -> Bool {
     and every other in 0..@descriptors { other == slot or @string(other) == was.string(other) }
 }
 
+// The slot has just the first `keep` bytes of the string that it had, or all of a shorter one. They
+// haven't moved, and no other string has changed.
+pub spec fn Space.is_cut_from(self, was: Space, slot: Int, keep: Size) -> Bool {
+  @string(slot) == was.string(slot)[..min(keep, was.string(slot).size)]
+    and (keep == 0 or address_in(@ram, slot) == address_in(was.ram, slot))
+    and @changes_only(was, slot)
+}
+
 // The addresses that a string and its trailer take.
 spec data Span { start: Int, end: Int }
 

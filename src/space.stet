@@ -100,6 +100,7 @@ pub fn Space.join(edit self, slot: Slot, part: Part, edit work: Work) {
   claim work.has_added(
     old work,
     joins: 0,
+    cuts: 0,
     bytes: @string(slot).size,
     trailers: trailers_for(@design, (old self).string(slot).size) + trailers_for(@design, 1),
   )
@@ -142,6 +143,7 @@ inline fn Space.adopt(
   claim work.has_added(
     old work,
     joins: 0,
+    cuts: 0,
     bytes: 0,
     trailers: trailers_for(@design, (old self).string(slot).size) + trailers_for(@design, length),
   )
@@ -168,6 +170,7 @@ pub fn Space.hand_over(edit self, from: Slot, to: Slot, edit work: Work) {
   claim work.has_added(
     old work,
     joins: 0,
+    cuts: 0,
     bytes: 0,
     trailers: trailers_for(@design, (old self).string(to).size)
       + trailers_for(@design, @string(to).size),
@@ -191,6 +194,7 @@ pub fn Space.release(edit self, slot: Slot, edit work: Work) {
   claim work.has_added(
     old work,
     joins: 0,
+    cuts: 0,
     bytes: 0,
     trailers: trailers_for(@design, (old self).string(slot).size),
   )
@@ -200,6 +204,38 @@ pub fn Space.release(edit self, slot: Slot, edit work: Work) {
   @write_trailer(slot, :dead(u8(@length(slot))), edit work)
   @set_descriptor(slot, 0, 0)
   proof releasing_keeps_layout(old self, self, slot)
+}
+
+// Shortens the slot's string where it lies, if it has over `keep` bytes. The rest becomes garbage.
+pub fn Space.cut(edit self, slot: Slot, keep: Size, edit work: Work) {
+  proved require @is_laid_out() and slot < @descriptors
+  claim never panics except [Work.add]
+  claim @is_laid_out() and @is_cut_from(old self, slot, keep)
+  claim @free_bytes() == (old self).free_bytes()
+  claim (old self).is_cost_of_cut(slot, keep, old work, work)
+
+  work.add(:start_cut)
+  if @length(slot) <= keep { return }
+  if keep == 0 { return @release(slot, edit work) }
+
+  lost = @length(slot) - keep
+  end = @address(slot) + @length(slot) + @design.trailer_bytes
+  @garbage = proof_only(@garbage + [Span { start: end - lost, end }])
+  @mark_as_garbage(end, lost, edit work)
+  @bind(slot, @address(slot), keep, edit work)
+}
+
+// Makes the `size` bytes below `end` into a dead string, trailer and all, or a filler if only that
+// will fit.
+inline fn Space.mark_as_garbage(edit self, end: Size, size: Size, edit work: Work) {
+  if @design is :searched { return }
+  if size == 1 {
+    @ram[end - 1] = layout.filler
+  } else {
+    @ram.store_le16(end - trailer_bytes, Trailer.dead(u8(size - trailer_bytes)).word())
+  }
+
+  work.add(:write_trailer)
 }
 
 // Packs the live strings against the top of RAM, and returns the work that it took.

@@ -39,6 +39,31 @@ test "a string can be joined to itself" {
   expect space.text(0) == "HAHA" and work.count(:copy_byte) == 4
 }
 
+test "without links, a cut only changes the descriptor's length" {
+  var space = Space(:searched, 1, 5), work = Work()
+  space.append(0, "HERON")
+  space.cut(0, 3, edit work)
+  expect space.ram == concat([[3, 3, 0], "HERON"]) and work.cycles() == 250
+}
+
+test "with them, it writes a new back-link, and marks the rest as dead however small it is" {
+  (keep, bytes, trailers) = each(
+    (0, concat(["HERON", [5, 0xff]]), 1),
+    (1, concat(["H", [3, 0], "ON", [2, 0xff]]), 2),
+    (2, concat(["HE", [3, 0], "N", [1, 0xff]]), 2),
+    (3, concat(["HER", [3, 0], [0, 0xff]]), 2),
+    (4, concat(["HERO", [3, 0], [0xfe]]), 2),
+    (5, concat(["HERON", [3, 0]]), 0),
+    (256, concat(["HERON", [3, 0]]), 0),
+  )
+
+  var space = Space(:linked, 2, 7), work = Work()
+  space.append(1, "HERON")
+  space.cut(1, keep, edit work)
+  expect space.ram[6..] == bytes and space.text(1) == "HERON".first_bytes(keep)
+  expect space.is_sound() and work.cycles() == 250 + 24 * trailers
+}
+
 // Leaves KEY, a dead OWL, OWLS and MOON in RAM, from the top down. Slot 3 stays empty.
 fn littered(design: Design) -> Space {
   var space = Space(design, 4, 30)
@@ -247,11 +272,13 @@ test "so it does after several changes" (design: Design, changes: List<(u8, u8)>
 
 type FewSlots = Int where 0 <= it < 4
 type FewBytes = Int where 0 <= it <= 60
+type Loss = Int where 0 <= it <= 4
 
-// Strings made of these bytes look like back-links and dead markers.
+// Strings made of these bytes look like back-links, fillers and dead markers.
 table Decoy | byte: u8 {
   zero      | 0
   three     | 3
+  filler    | 0xfe
   marker    | 0xff
 }
 
@@ -260,6 +287,7 @@ type Action =
   | add_string(FewSlots, FewSlots)
   | hand_over(FewSlots, FewSlots)
   | release(FewSlots)
+  | cut(FewSlots, lost: Loss)
   | collect
 
 fn Space.join_if_room(edit self, slot: Slot, part: Part) -> Bool {
@@ -292,6 +320,11 @@ test "strings agree with plain lists, and links stay sound" (
       :release(slot) => {
         space.release(slot, edit work)
         model[slot] = []
+      }
+      :cut(slot, lost) => {
+        keep = max(model[slot].size - lost, 0)
+        space.cut(slot, keep, edit work)
+        model[slot].truncate(keep)
       }
       :collect => {
         _ = space.collect()
@@ -356,7 +389,14 @@ fn Space.plain_pack(edit self, slot: Slot, edit work: Work) {
   work.add(:copy_byte, size)
 }
 
-// Puts strings of up to `longest` bytes in random slots, and then collects them both ways.
+fn check_collection(take space: Space) {
+  var plain = copy space
+  expect space.collect() == plain.plain_collect()
+  expect space.bottom == plain.bottom and space.ram == plain.ram
+}
+
+// Puts strings of up to `longest` bytes in random slots, and then collects them both ways, with and
+// without cutting some first.
 fn check_against_plain(design: Design, descriptors: Size, joins: Size, longest: Size, seed: Int) {
   var space = Space(design, descriptors, layout.max_ram_bytes - descriptors * 3)
   var rng = random.new(seed), work = Work()
@@ -366,9 +406,13 @@ fn check_against_plain(design: Design, descriptors: Size, joins: Size, longest: 
     _ = space.join_if_room(slot, Part.of(rng.bytes(rng.below(longest + 1))))
   }
 
-  var plain = copy space
-  expect space.collect() == plain.plain_collect()
-  expect space.bottom == plain.bottom and space.ram == plain.ram
+  check_collection(space)
+  for _ in 0..joins {
+    slot = rng.below(descriptors)
+    space.cut(slot, max(space.length(slot) - rng.below(4), 0), edit work)
+  }
+
+  check_collection(space)
 }
 
 test "the collectors leave the same RAM and count the same work as plain ones" (
