@@ -79,6 +79,7 @@ are optional.
 | `REM anything` | Nothing. |
 | `DIM A$(9)` | Declares elements 0 to 9, once, above any use. |
 | `LET A$ = part + part ...` | Joins one part or more. `LET` is optional. |
+| `CUT A$, 4` | Keeps at most the first 4 characters, where they lie. The rest becomes garbage. |
 | `PRINT part` | Prints it. |
 | `FOR I = 1 TO 9` | Counts up, repeating down to its `NEXT` or `NEXT I`. Loops may nest. |
 | `FRE` | Collects now, and shows the bytes then free. |

@@ -18,6 +18,7 @@ pub type Operand = literal([u8]) | variable(Variable)
 
 pub type Statement =
   | let(Variable, List<Operand>)
+  | cut(Variable, keep: Number)
   | print(Operand)
   | repeat(Loop, body: List<Line>)
   | collect

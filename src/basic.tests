@@ -62,6 +62,16 @@ test "a bad line is refused by its place in the file" {
     ("20 A$ B$", :no_equals),
     ("20 A$ =", :no_part),
     ("20 A$ = B$ +", :no_part),
+    ("20 CUT", :no_variable),
+    ("20 CUT$ = A$", :no_variable),
+    ("20 CUT A$", :no_comma),
+    ("20 CUT A$ + B$, 1", :no_comma),
+    ("20 CUT A$,", :no_number),
+    ("20 CUT A$, -1", :no_number),
+    ("20 CUT A$, I", :no_number),
+    ("20 CUT A$, 65536", :no_number),
+    ("20 CUT A$(0), 1", :undeclared),
+    ("20 CUT A$, 1, 2", :trailing_text),
     ("20 PRINT", :no_part),
     ("20 PRINT 1$", :no_part),
     ("20 PRINT \"OWL", :no_closing_quote),
@@ -161,3 +171,10 @@ test "an array is declared once, above any use, and no subscript can leave it" {
 }
 
 expect parse(numbered("B$=B$;DIM A$(1);A$=B1$")).names() == ["B$", "A$(0)", "A$(1)", "A$", "B1$"]
+
+test "a CUT may be a variable's first mention, and needs no spaces" {
+  program = parse(numbered("DIM A$(9);CUTT$,0;CUT A$ ( 9 ) , 065535;CU$=T$"))
+  expect program.lines[0].statement == :cut(Variable { slot: 10 }, 0)
+  expect program.lines[1].statement == :cut(Variable { slot: 9 }, 65_535)
+  expect program.lines[2].statement == :let(Variable { slot: 11 }, [variable(10)])
+}

@@ -71,6 +71,7 @@ fn Interpreter.run_lines(edit self, lines: [Line], show: fn(Event)) {
     match line.statement {
       :let(target, operands) =>
         @let(@slot_of(target), operands.map(operand => @part_for(operand)), line.number, show)
+      :cut(target, keep) => @cut(@slot_of(target), keep)
       :print(operand) => @print(@part_for(operand), show)
       :repeat(header, body) => for number in header.first..=header.last {
         @loop_numbers[header.letter] = number
@@ -106,6 +107,12 @@ fn Interpreter.let(edit self, variable: Slot, parts: [Part], line: Number, show:
   var joined = List<u8>()
   for part in parts { joined.extend(expected_text(@expected, part)) }
   @expected[variable] = joined
+}
+
+fn Interpreter.cut(edit self, variable: Slot, keep: Size) {
+  @searched.cut(variable, keep)
+  @linked.cut(variable, keep)
+  @expected[variable].truncate(keep)
 }
 
 fn Interpreter.print(edit self, part: Part, show: fn(Event)) {
@@ -182,6 +189,18 @@ fn Run.let(
 
   @show_pauses(line, show)
   if @stop is some(stop) { show(:stopped(@machine.space.design, stop)) }
+}
+
+fn Run.cut(edit self, variable: Slot, keep: Size) {
+  // A running machine carries it out, however full it is. One that has stopped stays as it is.
+  claim @stop == old @stop
+  claim if @is_running() {
+    @machine.space.is_cut_from(old @machine.space, variable, keep)
+  } else {
+    identical(self, old self)
+  }
+
+  if @is_running() { @machine.cut(variable, keep) }
 }
 
 fn Run.collect(edit self, line: Number, show: fn(Event)) {

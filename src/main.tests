@@ -201,3 +201,34 @@ test "a machine that has run out still shows its string space" with scenarios {
 test "a join of over 255 bytes stops both machines, and nothing more is run" with scenarios {
   check_sample("long", exit_code: 1)
 }
+
+test "what a CUT gives up is garbage, which FRE frees" with scenarios {
+  check_sample("cut", "--space 32")
+}
+
+test "a CUT leaves a short string alone, and a CUT to 0 empties its variable" with scenarios {
+  check_sample("ends", "--space 32")
+}
+
+test "a CUT needs no free space, and makes room for a later LET" with scenarios {
+  check_sample("full", "--space 24")
+}
+
+test "an array's elements can be cut in a loop, more than once" with scenarios {
+  check_sample("names")
+}
+
+test "a machine that has stopped skips CUT" with scenarios {
+  check_sample("stop", "--space 20", exit_code: 1)
+}
+
+test "a faulty CUT is refused before anything runs" with scenarios {
+  with_tool(() => {
+    expect run_source("10 PRINT \"HELLO\"\n20 CUT A$ 3\n") == refusal("my.bas:2: expected a comma")
+    expect run_source("10 A$ = \"HERON\"\n20 PRINT A$\n30 CUT \"HERON\", 1\n")
+      == refusal("my.bas:3: expected a variable, such as A$")
+
+    source = "10 DIM N$(3)\n20 PRINT \"HELLO\"\n30 FOR I = 0 TO 4\n40 CUT N$(I), 5\n50 NEXT\n"
+    expect run_source(source) == refusal("my.bas:4: this subscript goes past the end of its array")
+  })
+}

@@ -10,6 +10,7 @@ pub table Problem  | message: Str {
   no_part          | "expected a variable, or text in quotes"
   no_variable      | "expected a variable, such as A$"
   no_equals        | "expected ="
+  no_comma         | "expected a comma"
   no_closing_quote | "this text has no closing quote"
   unprintable      | "text in quotes has to be printable ASCII"
   long_literal     | "text in quotes can't have more than 255 characters"
@@ -158,6 +159,11 @@ fn Parser.statement(edit self, edit tokens: Tokens) -> Statement {
   if tokens.eat("FRE") { return :collect }
   if tokens.eat("DUMP") { return :dump }
   if tokens.eat("PRINT") { return :print(@operand(edit tokens)) }
+  if tokens.eat("CUT") {
+    target = @variable(edit tokens) else fail Problem.no_variable
+    if not tokens.eat(",") { fail Problem.no_comma }
+    return :cut(target, tokens.number())
+  }
 
   missing: Problem = if tokens.eat("LET") { :no_variable } else { :no_statement }
   target = @variable(edit tokens) else fail missing
