@@ -16,8 +16,8 @@ test "only the old machine's pause, once a prophecy has begun, is a freeze in th
 
 // The rest of this file is a plain model of --run, which has lists of strings in place of RAM.
 
-// A string in the model's space. It's dead if it has no owner.
-data Chunk { text: Text, owner: Text? }
+// A string in the model's space. It's dead if it has no owner. A filler is a lone dead byte.
+data Chunk { text: Text, owner: Text?, is_filler: Bool = false }
 
 const joining = "joining"
 
@@ -33,7 +33,11 @@ fn Model.size_of(self, text: Str) -> Int {
   text.size + if @design is :linked { 2 } else { 0 }
 }
 
-fn Model.free(self) -> Int { @room - @chunks.sum(chunk => @size_of(chunk.text)) }
+fn Model.room_of(self, chunk: Chunk) -> Int {
+  if chunk.is_filler { 1 } else { @size_of(chunk.text) }
+}
+
+fn Model.free(self) -> Int { @room - @chunks.sum(chunk => @room_of(chunk)) }
 
 fn Model.value(self, name: Str) -> Text {
   (@chunks.first_where(chunk => chunk.owner == name) else return "").text
@@ -77,17 +81,37 @@ fn Model.let(edit self, name: Str, parts: [Text], line: Int, edit shown: List<Te
   @rename(joining, name)
 }
 
+fn Model.cut(edit self, name: Str, keep: Size) {
+  at = @chunks.find_where(chunk => chunk.owner == name and chunk.text.size > keep) else return
+  if keep == 0 { return @rename(name, none) }
+
+  // The new back-link takes the place of the first two characters that are lost.
+  text = @value(name)
+  kept_room = @size_of(text[..keep])
+  @chunks[at].text = text[..keep]
+  @chunks.insert(
+    at,
+    if kept_room > text.size {
+      Chunk { text: "", owner: none, is_filler: true }
+    } else {
+      Chunk { text: text[kept_room..], owner: none }
+    },
+  )
+}
+
 fn Model.dump(self, line: Int, edit shown: List<Text>) {
   shown.push("String space at line {line} ({title(@design)}):")
   var address = 3 * @descriptors.size + @room, garbage = 0
   for chunk in @chunks {
-    address -= @size_of(chunk.text)
+    address -= @room_of(chunk)
     start = "  ${hex(address, 4)}  "
     if chunk.owner is some(name) {
       at = 3 * (@descriptors.find(name) else panic("it has a descriptor"))
       link = if @design is :linked { "  {hex(at % 256, 2)} {hex(at / 256, 2)}" } else { "" }
       shown.push("{start}\"{chunk.text}\"{link}  {name} at ${hex(at, 4)}")
       garbage = 0
+    } else if chunk.is_filler {
+      shown.push("{start}1 byte of garbage")
     } else if @design is :linked {
       shown.push("{start}\"{chunk.text}\"  {hex(chunk.text.size, 2)} FF  dead")
     } else {
@@ -110,7 +134,7 @@ table Place    | text: Str {
 
 type Length = Int where 0 <= it <= 130
 type Term = word(Length) | variable(Place)
-type Action = let(Place, Term, List<Term>) | print(Term) | fre | dump
+type Action = let(Place, Term, List<Term>) | cut(Place, Length) | print(Term) | fre | dump
 
 // Its bytes differ from their neighbors, so a copy that slips is noticed.
 fn word(length: Length) -> Text {
@@ -128,6 +152,7 @@ fn Action.source(self) -> Text {
   match self {
     :let(place, first, rest) =>
       "{place.text} = {([first] + rest).map(term => term.source()).join(" + ")}"
+    :cut(place, keep) => "CUT {place.text}, {keep}"
     :print(term) => "PRINT {term.source()}"
     :fre => "FRE"
     :dump => "DUMP"
@@ -152,6 +177,7 @@ fn act(edit models: [Model], action: Action, counter: Int, line: Int, edit shown
         parts = ([first] + rest).map(term => model.text_of(term, counter))
         model.let(place.name_at(counter), parts, line, edit shown)
       }
+      :cut(place, keep) if not model.has_stopped => model.cut(place.name_at(counter), keep)
       :fre if not model.has_stopped => {
         shown.push(model.collect(line))
         shown.push(aside(model.design, "{model.free().with_noun("byte")} free"))
@@ -204,4 +230,20 @@ test "so it does when short LETs leave the dead strings, through many collection
     actions + [short_let, :dump, short_let, short_let, :dump],
     each(330, 500, 900),
   )
+}
+
+type ShortLength = Int where 0 <= it <= 5
+
+// Nor do they often cut just a byte or two.
+test "so it does when short strings are cut twice, in a tight space" (
+  steps: List<(Place, ShortLength, ShortLength)>,
+  room: Length,
+) {
+  var actions = List<Action>()
+  for (place, first, second) in steps {
+    actions.push(:let(place, :word(5), []))
+    actions.extend([:cut(place, first), :cut(place, second), :dump])
+  }
+
+  check_against_model(actions, room)
 }

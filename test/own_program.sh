@@ -41,6 +41,13 @@ run 0 --space 6
 expect_line '^  \$FEFD  "X"  01 FF  dead$'
 expect_line '^  \$FEFA  "Y"  F4 FE  A\$\(21756\) at \$FEF4$'
 
+# As many strings as RAM can hold with links each lose a byte, and FRE gets all of those back.
+printf '%s\n' '1 DIM A$(9324)' '2 FOR I=0 TO 9324' '3 A$(I)="XY"' '4 CUT A$(I),1' '5 NEXT' \
+  '6 DUMP' '7 FRE' > my.bas
+run 0 --space 37300
+expect_line 'back-links: 9,325 bytes free'
+[ "$(grep -c '^  \$....  1 byte of garbage' out)" = $((2 * 9325)) ]
+
 # Every line number is used.
 awk 'BEGIN { for (n = 0; n < 65535; n++) print n, "A$=\"" n "\""; print n, "PRINT A$" }' > my.bas
 run 0
