@@ -5,9 +5,10 @@
 pub const per_second = 1_000_000
 
 // The prices are made up, but are close to what a 6502 would take.
+// Starting a CUT counts as starting a join. The price is the same, and a ninth count slows each
+// LET.
 pub table Step     | cycles: Int {
   start_join       | 250
-  start_cut        | 250
   copy_byte        | 16
   write_trailer    | 24
   start_collection | 120
@@ -26,19 +27,11 @@ pub fn Work.add(edit self, step: Step, times: Size = 1) { @counts[Int(step)] += 
 
 pub fn Work.count(self, step: Step) -> Size { @counts[Int(step)] }
 
-// Since `was`, only these steps of a LET or a CUT have been counted, and this many of each.
-pub spec fn Work.has_added(
-  self,
-  was: Work,
-  joins: Int,
-  cuts: Int,
-  bytes: Int,
-  trailers: Int,
-) -> Bool {
+// Since `was`, only these steps of a LET have been counted, and this many of each.
+pub spec fn Work.has_added(self, was: Work, joins: Int, bytes: Int, trailers: Int) -> Bool {
   every step in Step.all {
     @count(step) - was.count(step) == match step {
       :start_join => joins
-      :start_cut => cuts
       :copy_byte => bytes
       :write_trailer => trailers
       else => 0

@@ -151,7 +151,6 @@ fn Machine.let_join_by_join(edit self, variable: Slot, parts: [Part]) {
     invariant @other_work.has_added(
       old @other_work,
       joins: done,
-      cuts: 0,
       bytes: was.made_by(parts, done).sum(),
       trailers: if was.design is :linked {
         max(2 * was.made_by(parts, done).size - 1, 0)
@@ -209,15 +208,12 @@ fn join_making_room(edit ram: Space, slot: Slot, part: Part, edit pauses: Pauses
     work.has_added(
       old work,
       joins: 1,
-      cuts: 0,
       bytes: made,
       trailers: trailers_for(ram.design, replaced) + trailers_for(ram.design, made),
     )
   }
 
-  claim if fails {
-    work.has_added(old work, joins: 1, cuts: 0, bytes: 0, trailers: 0)
-  }
+  claim if fails { work.has_added(old work, joins: 1, bytes: 0, trailers: 0) }
 
   spec needed = footprint((old ram).design, made)
   spec collects = made <= 255 and needed > (old ram).free_bytes()

@@ -100,7 +100,6 @@ pub fn Space.join(edit self, slot: Slot, part: Part, edit work: Work) {
   claim work.has_added(
     old work,
     joins: 0,
-    cuts: 0,
     bytes: @string(slot).size,
     trailers: trailers_for(@design, (old self).string(slot).size) + trailers_for(@design, 1),
   )
@@ -143,7 +142,6 @@ inline fn Space.adopt(
   claim work.has_added(
     old work,
     joins: 0,
-    cuts: 0,
     bytes: 0,
     trailers: trailers_for(@design, (old self).string(slot).size) + trailers_for(@design, length),
   )
@@ -170,7 +168,6 @@ pub fn Space.hand_over(edit self, from: Slot, to: Slot, edit work: Work) {
   claim work.has_added(
     old work,
     joins: 0,
-    cuts: 0,
     bytes: 0,
     trailers: trailers_for(@design, (old self).string(to).size)
       + trailers_for(@design, @string(to).size),
@@ -194,7 +191,6 @@ pub fn Space.release(edit self, slot: Slot, edit work: Work) {
   claim work.has_added(
     old work,
     joins: 0,
-    cuts: 0,
     bytes: 0,
     trailers: trailers_for(@design, (old self).string(slot).size),
   )
@@ -214,7 +210,7 @@ pub fn Space.cut(edit self, slot: Slot, keep: Size, edit work: Work) {
   claim @free_bytes() == (old self).free_bytes()
   claim (old self).is_cost_of_cut(slot, keep, old work, work)
 
-  work.add(:start_cut)
+  work.add(:start_join)
   if @length(slot) <= keep { return }
   if keep == 0 { return @release(slot, edit work) }
 
