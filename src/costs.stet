@@ -96,15 +96,21 @@ pub spec fn Space.steps_to_collect(self, was: Space, step: Step) -> Int {
   slots = range_list(0, @descriptors)
   live = slots.count(slot => length_in(was.ram, slot) > 0)
   is_linked = @design is :linked
+  false_links = was.garbage.count(dead => was.looks_like_link(dead.end))
   match step {
     :start_collection => 1
     :start_search => if is_linked { 0 } else { live + 1 }
-    :read_descriptor => if is_linked { live } else { (live + 1) * @descriptors }
+    :read_descriptor => if is_linked { live + false_links } else { (live + 1) * @descriptors }
     :read_trailer => if is_linked { live + was.garbage.size } else { 0 }
     :move_string => slots.count(slot => @bytes_moved(was, slot) > 0)
     :copy_byte => slots.sum(slot => @bytes_moved(was, slot))
     :start_join | :write_trailer => 0
   }
+}
+
+// The two bytes below `end` spell a descriptor's address, so the sweep has to read that descriptor.
+spec fn Space.looks_like_link(self, end: Int) -> Bool {
+  word_in(@ram, end - 2) % 3 == 0 and word_in(@ram, end - 2) < 3 * @descriptors
 }
 
 spec fn Space.bytes_moved(self, was: Space, slot: Int) -> Int {

@@ -4,9 +4,8 @@
 // The processor runs at 1 MHz.
 pub const per_second = 1_000_000
 
-// The prices are made up, but are close to what a 6502 would take.
-// Starting a CUT counts as starting a join. The price is the same, and a ninth count slows each
-// LET.
+// The prices are made up, but are close to what a 6502 would take. Starting a CUT counts as
+// starting a join, since the price is the same, and one more count in Work would slow each LET.
 pub table Step     | cycles: Int {
   start_join       | 250
   copy_byte        | 16

@@ -125,10 +125,12 @@ spec fn covers(spans: [Span], at: Int) -> Bool {
   any span in spans { span.has(at) }
 }
 
-// These are separate strings between the two addresses, and any trailers mark them as dead.
+// These are separate strings between the two addresses, and any trailers mark them as dead. Some
+// may be fillers, which always have something below them.
 spec fn is_garbage(design: Design, ram: [u8], from: Int, to: Int, spans: [Span]) -> Bool {
   (every dead in spans {
-    from <= dead.start < dead.end <= to and is_marked_dead(design, ram, dead)
+    from <= dead.start < dead.end <= to
+      and (is_marked_dead(design, ram, dead) or (from < dead.start and holds_filler(ram, dead)))
   })
     and every i in 0..spans.size {
       every j in 0..i { spans[i].is_apart_from(spans[j]) }
@@ -139,4 +141,8 @@ spec fn is_marked_dead(design: Design, ram: [u8], span: Span) -> Bool {
   design is :searched
     or (byte_at(ram, span.end - 1) == 0xff
       and byte_at(ram, span.end - 2) == span.end - span.start - 2)
+}
+
+spec fn holds_filler(ram: [u8], span: Span) -> Bool {
+  span.end == span.start + 1 and byte_at(ram, span.end - 1) == 0xfe
 }

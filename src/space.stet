@@ -210,6 +210,7 @@ pub fn Space.cut(edit self, slot: Slot, keep: Size, edit work: Work) {
   claim @free_bytes() == (old self).free_bytes()
   claim (old self).is_cost_of_cut(slot, keep, old work, work)
 
+  proof slot_is_placed(self, slot)
   work.add(:start_join)
   if @length(slot) <= keep { return }
   if keep == 0 { return @release(slot, edit work) }
@@ -219,6 +220,7 @@ pub fn Space.cut(edit self, slot: Slot, keep: Size, edit work: Work) {
   @garbage = proof_only(@garbage + [Span { start: end - lost, end }])
   @mark_as_garbage(end, lost, edit work)
   @bind(slot, @address(slot), keep, edit work)
+  proof cutting_keeps_layout(old self, self, slot, keep)
 }
 
 // Makes the `size` bytes below `end` into a dead string, trailer and all, or a filler if only that

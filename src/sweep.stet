@@ -7,6 +7,10 @@ const trailer_bytes = Design.linked.trailer_bytes
 // The two bytes below `end` read as a back-link to `owner`. Is the last of them really a filler? A
 // true back-link leads to a descriptor whose string ends there, and no string ends at a filler.
 inline fn is_filler(ram: [u8], descriptors: Size, owner: Address, end: Size) -> Bool {
+  proved require 2 <= end <= ram.size and 3 * descriptors <= ram.size
+  proved require owner == word_in(ram, end - 2)
+  claim result == reads_as_filler(ram, descriptors, end)
+
   if owner / 256 != layout.filler { return false }
   not is_descriptor(owner, descriptors)
     or Int(ram.load_le16(owner + 1)) + ram[owner] + trailer_bytes != end
@@ -49,6 +53,9 @@ fn Space.collect_by_sweeping(edit self, edit work: Work) {
       :live(owner) if is_filler(@ram, @descriptors, owner, unswept_end) => {
         work.add(:read_trailer)
         if is_descriptor(owner, @descriptors) { work.add(:read_descriptor) }
+        proof gap_is_passed(was, @ram, unswept_end - 1, unswept_end, @bottom)
+        proof gap_is_not_tallied(was, unswept_end - 1, unswept_end)
+        proof dead_string_is_tallied(was, Span { start: unswept_end - 1, end: unswept_end })
         unswept_end -= 1
       }
       :live(_) => {
@@ -76,7 +83,8 @@ fn follow_links(
   require lowest >= descriptor_bytes, end + distance <= ram.size <= max_ram_bytes
   proved require was.is_laid_out() and was.design is :linked and lowest == was.bottom
   proved require was.is_edge(end) and lowest < end and is_ready(was, ram, end, end, distance)
-  proved require byte_at(ram, end - 1) != 0xff
+  proved require descriptors == was.descriptors
+  proved require byte_at(ram, end - 1) != 0xff and not reads_as_filler(ram, descriptors, end)
   claim result.end == end and lowest <= result.start < end and was.is_edge(result.start)
   claim is_ready(was, ram, result.start, end, distance)
   claim is_tallied(was, result.start, end, distance, result.strings)

@@ -1,4 +1,4 @@
-// Why joining, handing over and releasing keep RAM laid out, and leave the other strings alone.
+// Why joining, handing over, releasing and cutting keep RAM laid out, and change no other string.
 part of space
 
 spec fn is_same_between(ram: [u8], was: [u8], from: Int, to: Int) -> Bool {
@@ -61,6 +61,34 @@ proof fn releasing_keeps_layout(was: Space, now: Space, slot: Int) {
 
   prove every other in 0..now.descriptors {
     if other != slot { now.keeps(was, other) }
+  }
+}
+
+proof fn cutting_keeps_layout(was: Space, now: Space, slot: Int, keep: Size) {
+  spec whole = was.span(slot)
+  spec dead = Span { start: now.span(slot).end, end: whole.end }
+
+  require was.is_laid_out(), 0 <= slot < was.descriptors, 0 < keep < length_in(was.ram, slot)
+  require now.has_shape_of(was), now.bottom == was.bottom, now.garbage == was.garbage + [dead]
+  require every at in 0..now.ram.size {
+    now.ram[at] == was.ram[at] or at == 3 * slot or whole.start + keep <= at < whole.end
+  }
+
+  require length_in(now.ram, slot) == keep, now.is_placed(slot)
+  require is_marked_dead(now.design, now.ram, dead) or holds_filler(now.ram, dead)
+
+  claim now.is_laid_out() and now.is_cut_from(was, slot, keep)
+
+  slot_is_placed(was, slot)
+  prove now.span(slot).start == whole.start
+  prove every other in 0..now.descriptors {
+    if other != slot { now.keeps(was, other) }
+  }
+
+  prove is_garbage(now.design, now.ram, now.bottom, now.ram.size, was.garbage)
+  prove is_garbage(now.design, now.ram, now.bottom, now.ram.size, now.garbage)
+  prove every at in now.bottom..now.ram.size {
+    if was.is_live_at(at) { now.is_live_at(at) or dead.has(at) }
   }
 }
 

@@ -50,6 +50,8 @@ proof fn trailer_describes_row(space: Space, end: Int) {
   claim space.bottom + 2 <= end
   claim if byte_at(space.ram, end - 1) == 0xff {
     space.garbage.has(dead) and space.bottom <= dead.start and space.is_edge(dead.start)
+  } else if reads_as_filler(space.ram, space.descriptors, end) {
+    space.garbage.has(Span { start: end - 1, end }) and space.is_edge(end - 1)
   } else {
     start = space.span(word / 3).start
     space.owns(word / 3, end) and space.bottom <= start and space.is_edge(start)

@@ -207,7 +207,26 @@ proof fn stretch_is_packed(
   prove is_mended(was, ram, start)
 }
 
-// The trailer below an edge is a live string's back-link, or has the length of a dead one.
+// The byte below `end` is $FE, and isn't part of a link to a descriptor whose string ends there.
+spec fn reads_as_filler(ram: [u8], descriptors: Int, end: Int) -> Bool {
+  word = word_in(ram, end - 2)
+  slot = word / 3
+  is_link =
+    word % 3 == 0 and slot < descriptors and address_in(ram, slot) + length_in(ram, slot) + 2 == end
+  byte_at(ram, end - 1) == 0xfe and not is_link
+}
+
+// A mended descriptor points above what's left to sweep, so it can't make a filler pass for a link.
+proof fn only_owner_ends_at(was: Space, ram: [u8], at: Int, end: Int, distance: Int, slot: Int) {
+  require was.is_laid_out(), was.design is :linked, is_ready(was, ram, at, end, distance)
+  require 0 <= slot < was.descriptors
+  claim was.owns(slot, at) == (address_in(ram, slot) + length_in(ram, slot) + 2 == at)
+
+  slot_is_placed(was, slot)
+  if was.span(slot).start >= at { packing_keeps_order(was, at, was.span(slot).start) }
+}
+
+// Below an edge is a live string's back-link, the length of a dead one, or a filler.
 proof fn trailer_is_right(was: Space, ram: [u8], at: Int, end: Int, distance: Int) {
   spec word = word_in(ram, at - 2)
   spec dead_start = at - 2 - byte_at(ram, at - 2)
@@ -223,11 +242,19 @@ proof fn trailer_is_right(was: Space, ram: [u8], at: Int, end: Int, distance: In
       and was.garbage.has(Span { start: dead_start, end: at })
   }
 
-  claim if byte_at(ram, at - 1) != 0xff {
+  claim word == word_in(was.ram, at - 2)
+  claim if reads_as_filler(ram, was.descriptors, at) {
+    was.is_gap(at - 1, at)
+      and was.is_edge(at - 1)
+      and was.garbage.has(Span { start: at - 1, end: at })
+  }
+
+  claim if byte_at(ram, at - 1) != 0xff and not reads_as_filler(ram, was.descriptors, at) {
     word % 3 == 0 and was.owns(word / 3, at) and was.span(word / 3).start > 0
   }
 
   prove was.is_live_at(at - 1) or covers(was.garbage, at - 1)
+  if word / 3 < was.descriptors { only_owner_ends_at(was, ram, at, end, distance, word / 3) }
 }
 
 spec fn are_searches_of(was: Space, next_down: [u16]) -> Bool {

@@ -27,6 +27,12 @@ spec fn Space.dead_from(self, from: Int) -> Int {
   @garbage.sum(dead => if dead.start >= from { 1 } else { 0 })
 }
 
+spec fn Space.false_links_from(self, from: Int) -> Int {
+  opaque
+
+  @garbage.sum(dead => if dead.start >= from and @looks_like_link(dead.end) { 1 } else { 0 })
+}
+
 // The stretch has this many live strings and no dead ones, and either all of them move or none do.
 spec fn is_tallied(was: Space, start: Int, end: Int, distance: Int, strings: Int) -> Bool {
   was.tally(:strings, start) == was.tally(:strings, end) + strings
@@ -35,6 +41,7 @@ spec fn is_tallied(was: Space, start: Int, end: Int, distance: Int, strings: Int
     and was.tally(:moved_bytes, start)
       == was.tally(:moved_bytes, end) + (if distance == 0 { 0 } else { end - start })
     and was.dead_from(start) == was.dead_from(end)
+    and was.false_links_from(start) == was.false_links_from(end)
 }
 
 // What both collectors have counted once they've got down to `from`.
@@ -50,7 +57,8 @@ spec fn has_swept(was: Space, from: Int, before: Work, work: Work) -> Bool {
   strings = was.tally(:strings, from)
   has_moved(was, from, before, work)
     and work.count(:start_search) == before.count(:start_search)
-    and work.count(:read_descriptor) == before.count(:read_descriptor) + strings
+    and work.count(:read_descriptor)
+      == before.count(:read_descriptor) + strings + was.false_links_from(from)
     and work.count(:read_trailer) == before.count(:read_trailer) + strings + was.dead_from(from)
 }
 
@@ -60,6 +68,7 @@ proof fn nothing_is_tallied(was: Space) {
   require was.is_laid_out()
 
   claim was.dead_from(top) == 0 and every tally: Tally { was.tally(tally, top) == 0 }
+  claim was.false_links_from(top) == 0
 }
 
 proof fn gap_is_not_tallied(was: Space, from: Int, to: Int) {
@@ -70,6 +79,8 @@ proof fn gap_is_not_tallied(was: Space, from: Int, to: Int) {
 proof fn dead_string_is_tallied(was: Space, span: Span) {
   require was.is_laid_out(), was.garbage.has(span)
   claim was.dead_from(span.start) == was.dead_from(span.end) + 1
+  claim was.false_links_from(span.start)
+    == was.false_links_from(span.end) + (if was.looks_like_link(span.end) { 1 } else { 0 })
 }
 
 proof fn tally_grows(
@@ -109,6 +120,12 @@ proof fn tally_grows(
     dead => if dead.start >= address { 1 } else { 0 },
     dead => if dead.start >= start { 1 } else { 0 },
   )
+
+  sum_same(
+    was.garbage,
+    dead => if dead.start >= address and was.looks_like_link(dead.end) { 1 } else { 0 },
+    dead => if dead.start >= start and was.looks_like_link(dead.end) { 1 } else { 0 },
+  )
 }
 
 proof fn tally_is_complete(was: Space, now: Space) {
@@ -117,6 +134,7 @@ proof fn tally_is_complete(was: Space, now: Space) {
   require was.is_laid_out(), now.has_shape_of(was), is_packed(was, now.ram, was.bottom, now.bottom)
 
   claim was.dead_from(was.bottom) == was.garbage.size
+  claim was.false_links_from(was.bottom) == was.garbage.count(dead => was.looks_like_link(dead.end))
   claim was.tally(:strings, was.bottom) == slots.count(slot => length_in(was.ram, slot) > 0)
   claim was.tally(:moves, was.bottom) == slots.count(slot => now.bytes_moved(was, slot) > 0)
   claim was.tally(:moved_bytes, was.bottom) == slots.sum(slot => now.bytes_moved(was, slot))
