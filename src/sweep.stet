@@ -53,7 +53,6 @@ fn Space.collect_by_sweeping(edit self, edit work: Work) {
       :live(owner) if is_filler(@ram, @descriptors, owner, unswept_end) => {
         work.add(:read_trailer)
         if is_descriptor(owner, @descriptors) { work.add(:read_descriptor) }
-        proof gap_is_passed(was, @ram, unswept_end - 1, unswept_end, @bottom)
         proof gap_is_not_tallied(was, unswept_end - 1, unswept_end)
         proof dead_string_is_tallied(was, Span { start: unswept_end - 1, end: unswept_end })
         unswept_end -= 1

@@ -79,7 +79,6 @@ proof fn cutting_keeps_layout(was: Space, now: Space, slot: Int, keep: Size) {
 
   claim now.is_laid_out() and now.is_cut_from(was, slot, keep)
 
-  slot_is_placed(was, slot)
   prove now.span(slot).start == whole.start
   prove every other in 0..now.descriptors {
     if other != slot { now.keeps(was, other) }
@@ -107,6 +106,7 @@ proof fn handing_over_keeps_layout(was: Space, now: Space, from: Int, to: Int) {
     if slot != from and slot != to { now.keeps(was, slot) }
   }
 
+  // The string only changes owner, so every byte that was live still is.
   prove every at in now.bottom..now.ram.size {
     if was.is_live_at(at) { now.is_live_at(at) }
   }

@@ -222,7 +222,6 @@ proof fn only_owner_ends_at(was: Space, ram: [u8], at: Int, end: Int, distance: 
   require 0 <= slot < was.descriptors
   claim was.owns(slot, at) == (address_in(ram, slot) + length_in(ram, slot) + 2 == at)
 
-  slot_is_placed(was, slot)
   if was.span(slot).start >= at { packing_keeps_order(was, at, was.span(slot).start) }
 }
 
