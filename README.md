@@ -107,6 +107,11 @@ back against the top.
 Those reads all really happen. To get through them, the real computer makes a collection's searches
 side by side, in vector lanes and on every core, and runs the two machines at the same time.
 
+A CUT lowers the length in the descriptor. With links, it also writes a new back-link after the text
+that's kept, and makes what's left a dead string. If only one byte is left, that becomes a filler,
+$FE, which a dump shows as `1 byte of garbage`. A back-link can end in $FE too, but unlike a filler,
+it leads to a descriptor whose string ends there.
+
 src/layout.stet has the memory map, src/cycles.stet the prices, and src/words.stet the prophecies.
 Your own program is read by src/parser.stet and run by src/interpreter.stet, and src/dump.stet lists
 the string space.
@@ -115,19 +120,23 @@ the string space.
 **Proved,** for both machines, any size of RAM and any LET, in the tuned code that really runs:
 - A collection changes no live string, even one that's halfway through a join. It frees all the
   garbage, and it always ends.
-- After every join, hand-over, release, collection and LET, each live string's back-link leads to
-  its own descriptor, no two strings overlap, and all else in the used space is a dead string. With
-  links, that's marked as dead, and no back-link looks like a dead marker.
+- After every join, hand-over, release, collection, LET and CUT, each live string's back-link leads
+  to its own descriptor, no two strings overlap, and all else in the used space is garbage. With
+  links, that's marked as dead or is a filler, and neither is ever confused with a back-link.
 - A LET that succeeds gives its variable the joined parts, and changes no other. The short LET's
   copies of 64 bytes only ever spill into free space.
 - A LET that fails changes no string. It only runs out of space if the live strings leave no room
   for one of its joins. A machine stops for no other reason, unless your program's LET would
   make over 255 bytes.
+- A CUT leaves its variable just the characters to be kept, at the same address, and changes no
+  other string. It takes no free space, never collects and never stops a machine, and a stopped
+  machine skips it. It counts one start, and each back-link, dead marker or filler that it writes.
 - So the same statements leave the same strings on both machines, until one stops.
 - FRE changes no string, frees all the garbage and counts as one pause.
 - A dump's rows cover every byte of the string space once, from the top down. Each has the bytes
-  that are in RAM, and is what it says: that descriptor's string, one dead string, a whole run of
-  garbage, or the free space. A dump can only read the machine. Printing the rows is only tested.
+  that are in RAM, and is what it says: that descriptor's string, one dead string, one filler, a
+  whole run of garbage, or the free space. A dump can only read the machine. Printing the rows is
+  only tested.
 - Parsing ends on any file, and doesn't panic unless its count of variables overflows, which there
   are too few names for. Which programs it accepts, and what it takes them to mean, is only tested.
 - Each of the old collector's vector searches finds the highest string below its limit.
@@ -138,13 +147,13 @@ the string space.
   beyond where it stopped. The pauses that it lists are those that it adds to the count and the total.
 - The counts of live strings, text bytes and link bytes are those of the descriptors in RAM.
 
-The main claims are on `Machine`, `Machine.let`, `Space.collect`, `Space.dump`, `Run.step` and
-`Run.let`. src/rules.stet, src/costs.stet and src/proofs/dump.stet define their terms, and
-src/proofs/ has the lemmas.
+The main claims are on `Machine`, `Machine.let`, `Machine.cut`, `Space.collect`, `Space.dump`,
+`Run.step`, `Run.let` and `Run.cut`. src/rules.stet, src/costs.stet and src/proofs/dump.stet define
+their terms, and src/proofs/ has the lemmas.
 
 **Where the proofs stop:**
-- They're about calls that return. The collectors, joins, hand-overs, releases, dumps and both paths
-  of LET are proved not to panic on valid arguments, unless a count of steps, cycles or pauses
+- They're about calls that return. The collectors, joins, hand-overs, releases, cuts, dumps and both
+  paths of LET are proved not to panic on valid arguments, unless a count of steps, cycles or pauses
   overflows. The code around them isn't, and that includes the interpreter. A LET that names a
   variable or a literal that isn't there panics, and so would a session whose teller made a string
   of over 255 bytes.
@@ -169,6 +178,7 @@ audit, and that the lines and strings are compared is tested.
 - Each collection's work reaches the report, at prices that match formulas worked out by hand.
 - A transcript shows just the pauses that the figures describe.
 - No subscript of an accepted program leaves its array, and a refusal names the first bad line.
+- A CUT in your program reaches the machines with the variable and the number that you wrote.
 - Generated programs show the same lines, pauses and dumps as a plain model of both machines, down
   to the text of each dead string.
 - The report's wording and figures, its message for running out, and the exit codes.
