@@ -117,34 +117,29 @@ Your own program is read by src/parser.stet and run by src/interpreter.stet, and
 the string space.
 
 ## How far to trust it
-**Proved,** for both machines, any size of RAM and any LET, in the tuned code that really runs:
+**Proved,** for both machines and any size of RAM, in the tuned code that really runs:
 - A collection changes no live string, even one that's halfway through a join. It frees all the
   garbage, and it always ends.
-- After every join, hand-over, release, collection, LET and CUT, each live string's back-link leads
-  to its own descriptor, no two strings overlap, and all else in the used space is garbage. With
-  links, that's marked as dead or is a filler, and neither is ever confused with a back-link.
-- A LET that succeeds gives its variable the joined parts, and changes no other. The short LET's
-  copies of 64 bytes only ever spill into free space.
-- A LET that fails changes no string. It only runs out of space if the live strings leave no room
-  for one of its joins. A machine stops for no other reason, unless your program's LET would
-  make over 255 bytes.
-- A CUT leaves its variable just the characters to be kept, at the same address, and changes no
-  other string. It takes no free space, never collects and never stops a machine, and a stopped
-  machine skips it. It counts one start, and each back-link, dead marker or filler that it writes.
-- So the same statements leave the same strings on both machines, until one stops.
+- No two strings overlap, and each live string's back-link leads to its own descriptor. With links,
+  all garbage is marked as dead or is a filler, and is never mistaken for a live string.
+- A LET that succeeds gives its variable the joined parts, and changes no other.
+- A machine only stops at a LET that would make over 255 bytes, or whose next join wouldn't fit even
+  with no garbage. The variable's old string and the half-joined one both still take room then.
+  Stopping changes no string.
+- A CUT leaves its variable just the characters to be kept, where they lie, and changes no other
+  string. It takes no free space, never collects and never stops a machine. A stopped machine skips it.
+- Both machines hold the same strings after the same statements, until one stops.
 - FRE changes no string, frees all the garbage and counts as one pause.
 - A dump's rows cover every byte of the string space once, from the top down. Each has the bytes
   that are in RAM, and is what it says: that descriptor's string, one dead string, one filler, a
-  whole run of garbage, or the free space. A dump can only read the machine. Printing the rows is
-  only tested.
+  whole run of garbage, or the free space. A dump changes nothing.
 - Parsing ends on any file, and doesn't panic unless its count of variables overflows, which there
-  are too few names for. Which programs it accepts, and what it takes them to mean, is only tested.
-- Each of the old collector's vector searches finds the highest string below its limit.
-- A collection counts the steps that it would take a string at a time. A LET that succeeds counts
-  the same steps and uses the same room by its short path as by its long one. Recording a pause
-  keeps the count, the total and the longest pause right.
-- A LET that succeeds or runs out counts one collection for each join that didn't fit, and no steps
-  beyond where it stopped. The pauses that it lists are those that it adds to the count and the total.
+  are too few names for.
+- Each of the old collector's searches finds the next live string down.
+- Collections, LETs and CUTs count just the steps that the Sibyl-79 would take, such as copying a byte
+  or reading a descriptor. A LET counts one pause for each join that didn't fit. The counts of a LET
+  that's too long aren't proved.
+- The pauses that a LET or a FRE lists are those that it adds to the count and the total.
 - The counts of live strings, text bytes and link bytes are those of the descriptors in RAM.
 
 The main claims are on `Machine`, `Machine.let`, `Machine.cut`, `Space.collect`, `Space.dump`,
@@ -152,25 +147,28 @@ The main claims are on `Machine`, `Machine.let`, `Machine.cut`, `Space.collect`,
 their terms, and src/proofs/ has the lemmas.
 
 **Where the proofs stop:**
-- They're about calls that return. The collectors, joins, hand-overs, releases, cuts, dumps and both
-  paths of LET are proved not to panic on valid arguments, unless a count of steps, cycles or pauses
-  overflows. The code around them isn't, and that includes the interpreter. A LET that names a
-  variable or a literal that isn't there panics, and so would a session whose teller made a string
-  of over 255 bytes.
-- Once nobody is watching, each machine has its own copy of the teller. The compiler keeps her from
-  reading anything outside herself, but that the two copies make the same statements is only tested.
+- They start from the statement that a machine is given. That it's given what you wrote is only
+  tested. That includes which programs are accepted, how loops run, and which variable, text or
+  number each statement gets.
+- They stop short of the report. It's only tested that a collection's steps become the right pause in
+  cycles, that the longest pause is the one reported, and that lines, dumps and figures are printed
+  correctly, with the right names.
+- They don't rule out every crash. The collectors, LET, CUT and dumps are proved not to panic on valid
+  arguments, unless a count of steps, cycles or pauses overflows. The teller, the interpreter and the
+  report aren't, and nothing is proved about the real computer's memory.
+- Without `--transcript`, each machine gets its own copy of the teller after the prophecy that's shown.
+  That the two copies make the same statements is only tested.
 - The counts are proved to be right, but not that this program does all the reading that it counts.
   That takes a look at `scan` in src/search.stet.
-- A short LET that always gave up would be right, but slow. That it takes short strings is tested.
+- LET has a quick path for short strings, which is proved to give the same strings and counts. That
+  it's ever taken is only tested.
 
-**Checked on every run,** against the teller's own record of her variables: each line that either
-machine prints, and each string that it holds when it finishes or runs out of space. At that point
-an audit checks every back-link too. A difference would be a panic. It's proved that a print
-statement compares its line, that finishing and running out compare the strings, and that no machine
-is reported without its audit. What the audit and that comparison accept isn't proved, so tests
-spoil a machine, to see that each of those checks can fail. Your own program gets the same checks,
-against a plain record of its variables. There it's proved that no machine is reported without its
-audit, and that the lines and strings are compared is tested.
+**Checked on every run,** of the teller or of your own program: each line that either machine prints,
+and each string that it holds when it finishes or stops, is compared with a plain record of the
+variables. At that point an audit checks every back-link too. A difference would be a panic.
+
+It's proved that the audit is always made, and for the teller, that the comparisons are too. That
+these checks notice damage is only tested, by spoiling a machine on purpose.
 
 **Only tested:**
 - The teller and the audit agree with plain versions of them, and a collection passes the audit.
