@@ -173,10 +173,9 @@ these checks notice damage is only tested, by spoiling a machine on purpose.
 **Only tested:**
 - The teller and the audit agree with plain versions of them, and a collection passes the audit.
 - A session passes every statement to the machines, and less room never changes a fortune.
-- Each collection's work reaches the report, at prices that match formulas worked out by hand.
+- Each collection's price matches formulas worked out by hand.
 - A transcript shows just the pauses that the figures describe.
 - No subscript of an accepted program leaves its array, and a refusal names the first bad line.
-- A CUT in your program reaches the machines with the variable and the number that you wrote.
 - Generated programs show the same lines, pauses and dumps as a plain model of both machines, down
   to the text of each dead string.
 - The report's wording and figures, its message for running out, and the exit codes.
