@@ -1,10 +1,7 @@
 # Notes
 
 ## Open questions about the spec
-- What does a CUT of just one byte leave, with back-links? A dead marker takes two, and the ticket's
-  cases all cut more. Here it leaves a filler, the byte $FE, which costs as much to write as a dead
-  marker. A dump shows each filler in a row of its own, as `1 byte of garbage`.
-- And a CUT of two bytes? Here it leaves a dead string with no text, shown as `""  00 FF  dead`.
+None.
 
 ## Rules that must always hold
 These hold for the teller, and for any program that's given to `--run`.
@@ -53,5 +50,8 @@ These hold for the teller, and for any program that's given to `--run`.
 - A DIM inside a loop is one declaration, and clears nothing as the loop repeats.
 - A CUT costs 250 cycles, even if it cuts nothing. With links, shortening a string also writes a
   back-link and a dead marker, and cutting it to 0 writes just the dead marker.
+- With links, a CUT of one byte leaves a filler, which costs as much to write as a dead marker and has
+  a row of its own in a dump. A CUT of two leaves a dead string with no text, shown as
+  `""  00 FF  dead`.
 - The sweep pays for a filler as for a trailer. If the filler and the byte below it spell a
   descriptor's address, which takes over 21,000 variables, it also pays to read that descriptor.
