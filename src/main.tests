@@ -232,3 +232,18 @@ test "a faulty CUT is refused before anything runs" with scenarios {
     expect run_source(source) == refusal("my.bas:4: this subscript goes past the end of its array")
   })
 }
+
+test "a mistake in a loop is named, and not the loop's FOR" with scenarios {
+  (lines, reason) = each(
+    ("20 FORTUNE$ = \"X\"\n30 NEXT\n", "2: expected ="),
+    ("20 FOR J=1 TO 9: NEXT\n30 NEXT\n", "2: expected the end of the line"),
+    ("20 PRINT \"X\"\n30\tNEXT I\n", "3: expected a statement"),
+    ("20 PRINT \"X\": NEXT I\n", "2: expected the end of the line"),
+    ("20 FOR J=1 TO 2\n30 PRINT \"X\"\n40 NEXT J,I\n", "4: expected the end of the line"),
+    ("20 PRINT \"X\"\n30 PRINT\n", "3: expected a variable, or text in quotes"),
+  )
+
+  with_tool(() => {
+    expect run_source("10 FOR I = 1 TO 2\n{lines}") == refusal("my.bas:{reason}")
+  })
+}
