@@ -178,3 +178,91 @@ test "a CUT may be a variable's first mention, and needs no spaces" {
   expect program.lines[1].statement == :cut(Variable { slot: 9 }, 65_535)
   expect program.lines[2].statement == :let(Variable { slot: 11 }, [variable(10)])
 }
+
+// The tests below draw whole files, a line at a time.
+
+table Counter | letter: Str {
+  first       | "I"
+  second      | "J"
+  third       | "K"
+}
+
+// Each of these is wrong wherever it stands. Most look as if they might open or close a loop.
+table Fault      | statement: Str {
+  long_name      | "FORTUNE$ = \"X\""
+  name_like_next | "NEXTONE$ = \"X\""
+  whole_loop     | "FOR L=1 TO 9: NEXT"
+  backward_loop  | "FOR L=2 TO 1"
+  tab            | "\tNEXT"
+  after_colon    | "PRINT \"X\": NEXT I"
+  two_letters    | "NEXT J,I"
+  open_quote     | "PRINT \"X"
+}
+
+type Draft = blank | remark | print | open(Counter) | close(Counter?) | faulty(Fault)
+
+fn Draft.text(self, number: Int) -> Text {
+  match self {
+    :blank => ""
+    :remark => "{number} REM NEXT"
+    :print => "{number} PRINT \"X\""
+    :open(counter) => "{number} FOR {counter.letter}=1 TO 2"
+    :close(counter) => "{number} NEXT {counter?.letter else ""}"
+    :faulty(fault) => "{number} {fault.statement}"
+  }
+}
+
+fn source_of(drafts: [Draft]) -> Text {
+  var source = ""
+  for at, draft in drafts { source.add("{draft.text(at)}\n") }
+  source
+}
+
+type Verdict = accepted | bad_line(place: Int) | unclosed(place: Int)
+
+fn verdict_on(source: [u8]) -> Verdict {
+  (place, problem) = mistake_in(source) else return :accepted
+  if problem is :unclosed_loop { :unclosed(place) } else { :bad_line(place) }
+}
+
+fn right_verdict(drafts: [Draft]) -> Verdict {
+  var open = List<(Counter, Int)>()
+  for at, draft in drafts {
+    place = at + 1
+    match draft {
+      :blank | :remark | :print => {}
+      :open(counter) => {
+        if open.any(entry => entry.0 == counter) { return :bad_line(place) }
+        open.push((counter, place))
+      }
+      :close(named) => {
+        (innermost, _) = open.pop() else return :bad_line(place)
+        if named is some(counter) and counter != innermost { return :bad_line(place) }
+      }
+      :faulty(_) => return :bad_line(place)
+    }
+  }
+
+  :unclosed((open.first() else return :accepted).1)
+}
+
+test "the first line that's wrong is named, or else the first FOR that's left open" (
+  drafts: List<Draft>,
+) {
+  expect verdict_on(source_of(drafts)) == right_verdict(drafts)
+}
+
+// Drawn files seldom get far without a mistake.
+test "so it is in every file of four loop lines" {
+  lines: List<Draft> = [
+    :open(:first),
+    :open(:second),
+    :close(none),
+    :close(:first),
+    :close(:second),
+    :faulty(:long_name),
+  ]
+
+  drafts = [each(lines), each(lines), each(lines), each(lines)]
+  expect verdict_on(source_of(drafts)) == right_verdict(drafts)
+}

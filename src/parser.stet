@@ -38,6 +38,11 @@ pub fn parse(source: [u8]) -> Program {
   claim never panics except [Program.add_variables]
   claim terminates
 
+  // A FOR is only said to have no NEXT once the whole file has been read, with no other mistake.
+  claim if fails Mistake { problem: :unclosed_loop, .. } {
+    last Lines.next returned none and Parser.add_line never failed
+  }
+
   unclosed = first_unclosed_loop(source)
   var parser = Parser {}, lines = Lines { rest: source }
   while lines.next() is some(text) {
