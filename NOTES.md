@@ -20,6 +20,7 @@ These hold for the teller, and for any program that's given to `--run`.
    no other variable's text has changed.
 10. A CUT never stops a machine, however full its string space is.
 11. The teller, and programs without CUT, pay nothing for it, in their reports or in real time.
+12. A FOR is only said to have no NEXT when no line of the file has any other mistake.
 
 ## Other rules
 - A machine that runs out of space stops, and so does one whose join would pass 255 bytes. The other
@@ -45,8 +46,8 @@ These hold for the teller, and for any program that's given to `--run`.
   leading zeros, and the last line needs no line end.
 - A program's output is printed as it runs, and nothing limits how long that takes.
 - A file of over 64 MiB is refused as unreadable.
-- An unclosed FOR is named ahead of a later mistake. A faulty NEXT still closes a loop (the one that
-  it names, or else the innermost), so that NEXT is named, and not its FOR.
+- A refusal names the first line that's wrong, given only the lines above it. A NEXT that doesn't
+  name the innermost loop is such a line. If there's none, it names the first FOR that's still open.
 - A DIM inside a loop is one declaration, and clears nothing as the loop repeats.
 - A CUT costs 250 cycles, even if it cuts nothing. With links, shortening a string also writes a
   back-link and a dead marker, and cutting it to 0 writes just the dead marker.

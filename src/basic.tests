@@ -121,7 +121,9 @@ test "a faulty FOR or NEXT is named, and not the rest of its loop" {
     ("FOR I=1 TO 2;NEXT J", 2, :wrong_next),
     ("FOR I=1 TO 2;NEXT I$", 2, :trailing_text),
     ("FOR I=1 TO 2;FOR J=1 TO 2;NEXT I;NEXT J", 3, :wrong_next),
+    ("FOR I=1 TO 2;FOR J=1 TO 2;NEXT I", 3, :wrong_next),
     ("FOR I=1 TO 2;OOPS;NEXT", 2, :no_statement),
+    ("FOR I=1 TO 2;NEXT;FOR I=1 TO 2;OOPS", 4, :no_statement),
   )
 
   expect mistake_in(numbered(statements)) == (place, problem)
@@ -129,14 +131,13 @@ test "a faulty FOR or NEXT is named, and not the rest of its loop" {
 
 expect mistake_in("1 FOR I=1 TO 2\nNEXT") == (2, :no_number)
 
-test "an unclosed loop names its FOR, if that's the first bad line" {
+test "an unclosed loop names its FOR, if the file has no other mistake" {
   (statements, place) = each(
     ("REM;FOR I=1 TO 2", 2),
     ("FOR I=1 TO 2;REM NEXT", 1),
     ("FOR I=1 TO 2;FOR J=1 TO 2", 1),
     ("FOR I=1 TO 2;FOR J=1 TO 2;NEXT", 1),
-    ("FOR I=1 TO 2;FOR J=1 TO 2;NEXT I", 2),
-    ("FOR I=1 TO 2;NEXT;FOR I=1 TO 2;OOPS", 3),
+    ("FOR I=1 TO 2;NEXT;FOR I=1 TO 2", 3),
   )
 
   expect mistake_in(numbered(statements)) == (place, :unclosed_loop)

@@ -43,40 +43,20 @@ pub fn parse(source: [u8]) -> Program {
     last Lines.next returned none and Parser.add_line never failed
   }
 
-  unclosed = first_unclosed_loop(source)
   var parser = Parser {}, lines = Lines { rest: source }
   while lines.next() is some(text) {
     decreases lines.rest.size
 
-    parser.add_line(text) catch problem { fail Mistake { place: lines.place, problem } }
-    if lines.place == unclosed { fail Mistake { place: lines.place, problem: :unclosed_loop } }
-  }
-
-  take parser.program
-}
-
-// Returns the place of the first FOR that no NEXT closes. That has to be known ahead, since it
-// comes before any mistake in the loop. A FOR or a NEXT counts here even if it's faulty, so that
-// its own line gets the blame.
-fn first_unclosed_loop(source: [u8]) -> Size? {
-  var open = List<(Letter?, Size)>(), lines = Lines { rest: source }
-  while lines.next() is some(text) {
-    decreases lines.rest.size
-
-    var tokens = Tokens { rest: text }
-    _ = tokens.digits()
-    if tokens.eat("FOR") {
-      open.push((tokens.letter(), lines.place))
-    } else if tokens.eat("NEXT") and not open.is_empty() {
-      // It closes the loop that it names, or else the innermost. No more than these can be nested.
-      letter = tokens.letter()
-      nested = open.last_items(letters)
-      named = nested.find_last_where(entry => letter is not none and entry.0 == letter)
-      _ = open.remove(open.size - nested.size + (named else nested.size - 1))
+    parser.add_line(text, lines.place) catch problem {
+      fail Mistake { place: lines.place, problem }
     }
   }
 
-  (try open.first()).1
+  if parser.open_loops.first() is some(open) {
+    fail Mistake { place: open.place, problem: :unclosed_loop }
+  }
+
+  take parser.program
 }
 
 // The lines of a file that aren't blank. `place` is that of the latest.
@@ -106,10 +86,11 @@ type Parser {
   open_loops: List<OpenLoop> = [],
 }
 
-data OpenLoop { number: Number, header: Loop, lines_above: List<Line> }
+data OpenLoop { place: Size, number: Number, header: Loop, lines_above: List<Line> }
 
-fn Parser.add_line(edit self, text: [u8]) {
+fn Parser.add_line(edit self, text: [u8], place: Size) {
   from text
+  claim never fails :unclosed_loop
 
   var tokens = Tokens { rest: text }
   number = tokens.number()
@@ -119,7 +100,7 @@ fn Parser.add_line(edit self, text: [u8]) {
 
   // A name has a $ among its first three characters, so none can be mistaken for a keyword.
   if tokens.eat("FOR") {
-    @open_loop(number, tokens.loop_header())
+    @open_loop(place, number, tokens.loop_header())
   } else if tokens.eat("NEXT") {
     @close_loop(tokens.letter())
   } else if tokens.eat("DIM") {
@@ -136,14 +117,15 @@ fn Parser.enclosing_loop(self, letter: Letter) -> Loop? {
   (try @open_loops.first_where(open => open.header.letter == letter)).header
 }
 
-fn Parser.open_loop(edit self, number: Number, header: Loop) {
+fn Parser.open_loop(edit self, place: Size, number: Number, header: Loop) {
   if header.first > header.last { fail Problem.backward_loop }
   if @enclosing_loop(header.letter) is not none { fail Problem.letter_in_use }
-  @open_loops.push(OpenLoop { number, header, lines_above: replace(edit @program.lines, []) })
+  lines_above = replace(edit @program.lines, [])
+  @open_loops.push(OpenLoop { place, number, header, lines_above })
 }
 
 fn Parser.close_loop(edit self, letter: Letter?) {
-  OpenLoop { number, header, lines_above } = @open_loops.pop() else fail Problem.stray_next
+  OpenLoop { number, header, lines_above, .. } = @open_loops.pop() else fail Problem.stray_next
   if letter is some(named) and named != header.letter { fail Problem.wrong_next }
   body = replace(edit @program.lines, lines_above)
   @program.lines.push(Line { number, statement: :repeat(header, body) })
