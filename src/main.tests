@@ -247,3 +247,13 @@ test "a mistake in a loop is named, and not the loop's FOR" with scenarios {
     expect run_source("10 FOR I = 1 TO 2\n{lines}") == refusal("my.bas:{reason}")
   })
 }
+
+test "a line may end in CR alone, even after a REM" with scenarios { check_sample("cr") }
+
+test "each kind of line end counts once in a refusal's place" with scenarios {
+  source = "10 REM MIXED ENDS\r\n20 PRINT \"A\"\r\r"
+    + "30 FOR I=1 TO 2\n40 FOR J=1 TO 2\r50 FOR K=1 TO 2\r60 NEXT\r"
+  with_tool(() => {
+    expect run_source(source) == refusal("my.bas:4: this FOR has no NEXT")
+  })
+}

@@ -1,0 +1,1 @@
+10 REM HI20 PRINT "A"
