@@ -267,3 +267,23 @@ test "so it is in every file of four loop lines" {
   drafts = [each(lines), each(lines), each(lines), each(lines)]
   expect verdict_on(source_of(drafts)) == right_verdict(drafts)
 }
+
+table LineEnd | text: Str {
+  lf          | "\n"
+  cr_lf       | "\r\n"
+  cr          | "\r"
+}
+
+test "a file means the same with any mix of line ends" (lines: List<(Draft, LineEnd)>) {
+  var saved = ""
+  for at, (draft, end) in lines {
+    saved.add(draft.text(at))
+
+    // An LF straight after a CR would be the rest of that line end, and not another.
+    saved.add(if saved.ends_with("\r") and end is :lf { "\r\n" } else { end.text })
+  }
+
+  plain = source_of(lines.map(line => line.0))
+  expect mistake_in(saved) == mistake_in(plain)
+  if mistake_in(plain) is none { expect parse(saved).lines == parse(plain).lines }
+}

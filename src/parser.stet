@@ -68,6 +68,11 @@ const blanks = ascii_set(" \t")
 fn Lines.next(edit self) -> [u8]? {
   claim result is none or @rest.size < old @rest.size
 
+  // Neither a REM nor text in quotes can reach past a line end, and hide what follows it.
+  claim if result is some(line) {
+    every byte in line { byte != '\r' and byte != '\n' }
+  }
+
   while not @rest.is_empty() {
     (line, after) = @rest.cut('\n')
     @rest = after else []

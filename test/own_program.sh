@@ -72,11 +72,24 @@ expect_refusal 'my.bas:2:'
 cp "$PROGRAM" my.bas
 expect_refusal 'my.bas:1:'
 
-# A file may have 64 MiB. One that never ends is refused too.
+# A file may have 64 MiB.
 { printf '1 REM'; head -c $((64 * 1024 * 1024 - 5)) /dev/zero; } > my.bas
 run 0
 echo >> my.bas
 expect_refusal 'my.bas: '
+
+# The limit is the same for a program, however it's saved.
+for end in '\n' '\r\n' '\r'; do
+  { printf "$end$end"'1 REM'; head -c $((64 * 1024 * 1024 - 7)) /dev/zero; } > my.bas
+  run 0
+  printf "$end" >> my.bas
+  expect_refusal "my.bas: it's too large"
+done
+
+yes "$(printf '\r')" | head -n $((64 * 1024 * 1024)) > my.bas
+run 0
+
+# A file that never ends is refused too.
 ln -sf /dev/zero my.bas
 expect_refusal 'my.bas: '
 
