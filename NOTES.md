@@ -21,6 +21,7 @@ These hold for the teller, and for any program that's given to `--run`.
 10. A CUT never stops a machine, however full its string space is.
 11. The teller, and programs without CUT, pay nothing for it, in their reports or in real time.
 12. A FOR is only said to have no NEXT when no line of the file has any other mistake.
+13. A program gives the same report, or the same refusal, whichever line ends it's saved with.
 
 ## Other rules
 - A machine that runs out of space stops, and so does one whose join would pass 255 bytes. The other
@@ -42,10 +43,12 @@ These hold for the teller, and for any program that's given to `--run`.
 - Without `--transcript`, the report shows the first prophecy that the old machine froze in, or the
   last scene if it froze in none.
 - In a program, spaces may also begin or end a line, but can't be inside a word, a name or a number.
-  A tab is only allowed in a REM, which may hold any bytes, or in a blank line. Numbers may have
-  leading zeros, and the last line needs no line end.
+  A tab is only allowed in a REM, which may hold any bytes but a line end, or in a blank line.
+  Numbers may have leading zeros, and the last line needs no line end.
+- A line ends at LF, at CR LF or at a CR alone, even in a REM or inside quotes. Each is one line end
+  in a refusal's place, and a file may mix them.
 - A program's output is printed as it runs, and nothing limits how long that takes.
-- A file of over 64 MiB is refused as unreadable.
+- A file of over 64 MiB is refused as unreadable. Each line end counts as one byte of that.
 - A refusal names the first line that's wrong, given only the lines above it. A NEXT that doesn't
   name the innermost loop is such a line. If there's none, it names the first FOR that's still open.
 - A DIM inside a loop is one declaration, and clears nothing as the loop repeats.

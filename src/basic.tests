@@ -31,8 +31,8 @@ test "a name may begin as a keyword does" {
   expect parse("1 LE$=RE$\n2 LETLE$=PR$\n3 RE$=T$\n4 PRINTT$").variables == 4
 }
 
-test "a REM may hold anything, and mentions no variable" {
-  program = parse(concat(["1 REM\n2 REMARK A$ = \"\t\r", [0, 0xff], "\n3 REM$=B$"]))
+test "a REM may hold anything but a line end, and mentions no variable" {
+  program = parse(concat(["1 REM\n2 REMARK A$ = \"\t", [0, 0xff], "\n3 REM$=B$"]))
   expect program.lines.is_empty() and program.variables == 0
 }
 
@@ -40,8 +40,15 @@ test "text in quotes is up to 255 printable characters" {
   expect mistake_in("1 PRINT \"{"~".repeat(255)}\"") is none
   expect mistake_in("1 PRINT \"{"~".repeat(256)}\"") == (1, :long_literal)
 
-  byte = u8(each(0, 9, 13, 31, 127, 128, 255))
+  byte = u8(each(0, 9, 31, 127, 128, 255))
   expect mistake_in(concat(["1 PRINT \"", [byte], "\""])) == (1, :unprintable)
+}
+
+test "a line ends even in a REM or inside quotes" {
+  end = each("\n", "\r\n", "\r")
+  expect mistake_in("1 REM A{end}B") == (2, :no_number)
+  expect mistake_in("1 PRINT \"{end}\"") == (1, :no_closing_quote)
+  expect mistake_in("1 PRINT A${end}2 REM") is none
 }
 
 test "a bad line is refused by its place in the file" {
@@ -77,7 +84,6 @@ test "a bad line is refused by its place in the file" {
     ("20 PRINT \"OWL", :no_closing_quote),
     ("20 PRINT \"A\"\"B\"", :trailing_text),
     ("20 PRINT A$ + B$", :trailing_text),
-    ("20 PRINT A$\r30 REM", :trailing_text),
   )
 
   expect mistake_in("10 REM\r\n\n{line}\nALSO BAD\n") == (3, problem)

@@ -70,10 +70,20 @@ fn run_teller(options: Options) -> u8 {
 // is a kilobyte for every line number.
 const max_source_bytes = 64 << 20
 
+fn read_source(path: Path) -> List<u8> {
+  // At worst, a file is all line ends of two bytes.
+  source = io.read(path, 2 * max_source_bytes)
+  if source.size > max_source_bytes and basic.plain_size(source) > max_source_bytes {
+    fail io.error(path, :too_large)
+  }
+
+  source
+}
+
 fn refuse(reason: Str) -> u8 { io.report(2, system.unquoted_line("{program}: {reason}")) }
 
 fn run_file(path: Path, name: Str, space_bytes: Size) -> u8 {
-  source = io.read(path, max_source_bytes) catch e { return refuse(e.unquoted()) }
+  source = read_source(path) catch e { return refuse(e.unquoted()) }
   parsed = basic.parse(source) catch e { return refuse("{name}:{e.place}: {e.problem.message}") }
   room = layout.max_ram_bytes - interpreter.descriptor_bytes_for(parsed)
   if space_bytes > room { return refuse("{name}: {report.lack_of_ram(parsed, room)}") }

@@ -59,11 +59,15 @@ pub fn parse(source: [u8]) -> Program {
   take parser.program
 }
 
-// The lines of a file that aren't blank. `place` is that of the latest.
+// A file's size with one byte for each line end, so that it doesn't depend on how it was saved.
+pub fn plain_size(source: [u8]) -> Size { source.replace("\r\n", "\n").size }
+
+// A file's lines that aren't blank. Each ends at LF, CR LF or CR. `place` is that of the latest.
 type Lines { rest: [u8], place: Size = 0 }
   claim @place + @rest.size <= 1 << 56
 
 const blanks = ascii_set(" \t")
+const line_ends = ascii_set("\r\n")
 
 fn Lines.next(edit self) -> [u8]? {
   claim result is none or @rest.size < old @rest.size
@@ -74,10 +78,9 @@ fn Lines.next(edit self) -> [u8]? {
   }
 
   while not @rest.is_empty() {
-    (line, after) = @rest.cut('\n')
-    @rest = after else []
+    (text, after) = @rest.cut_in(line_ends)
+    @rest = @rest[text.size..].strip_prefix("\r\n") else after else []
     @place += 1
-    text = if after is none { line } else { line.strip_suffix("\r") else line }
     if text.skip(0, blanks) < text.size { return text }
   }
 
