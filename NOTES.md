@@ -47,7 +47,10 @@ These hold for the teller, and for any program that's given to `--run`.
   Numbers may have leading zeros, and the last line needs no line end.
 - A line ends at LF, at CR LF or at a CR alone, even in a REM or inside quotes. Each is one line end
   in a refusal's place, and a file may mix them.
-- A program's output is printed as it runs, and nothing limits how long that takes.
+- A program's output is printed as it runs, and nothing limits how long that takes. The teller's
+  sample is printed when her session ends.
+- Whatever has been printed reaches a file or a pipe within about a second, however much work follows,
+  unless the system refuses the thread that sees to it.
 - A file of over 64 MiB is refused as unreadable. Each line end counts as one byte of that.
 - A refusal names the first line that's wrong, given only the lines above it. A NEXT that doesn't
   name the innermost loop is such a line. If there's none, it names the first FOR that's still open.

@@ -4,6 +4,7 @@ import system
 import ./basic
 import ./interpreter
 import ./layout
+import ./output
 import ./report
 import ./session { Outcome, Scene, Setup }
 import ./teller { Cards }
@@ -103,6 +104,8 @@ fn run_file(path: Path, name: Str, space_bytes: Size) -> u8 {
 
 fn main() -> u8 {
   options = cli.read<Options>(program) catch e { return cli.report(e) }
-  file = options.run else return run_teller(options)
-  run_file(file.path(), file.text(), options.space)
+  output.with_regular_flushes(() => {
+    file = options.run else return run_teller(options)
+    run_file(file.path(), file.text(), options.space)
+  })
 }
