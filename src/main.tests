@@ -2,6 +2,8 @@
 import server/scenarios { CommandResult, run_command, write_file }
 
 const small_report: [u8] = embed "../test/small.out"
+const early_freeze_report: [u8] = embed "../test/early_freeze.out"
+const no_freeze_report: [u8] = embed "../test/no_freeze.out"
 
 fn with_tool(scene: fn()) { scenarios.run(main, autostart: false, scene) }
 
@@ -52,6 +54,21 @@ test "--seed picks the fortunes, and the last is shown if none froze" with scena
   with_tool(() => {
     output = run_command("--cards 3 --space 4000 --visitors 2 --seed {seed}").stdout
     expect output.contains("seed {seed}.\n\n{report.transcript(scenes[2])}\n\n")
+  })
+}
+
+test "a freeze ahead of the teller's first line is shown, if there's no better one" with scenarios {
+  with_tool(() => {
+    expect run_command("--seed 2 --visitors 10")
+      == CommandResult { stdout: early_freeze_report.utf8_lossy() }
+    expect run_command("--seed 2").stdout.contains("seed 2.\n\nVisitor 54:\n")
+  })
+}
+
+test "a freeze while the cards are being named isn't in a reading" with scenarios {
+  with_tool(() => {
+    expect run_command("--space 36000 --visitors 3")
+      == CommandResult { stdout: no_freeze_report.utf8_lossy() }
   })
 }
 
