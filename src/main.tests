@@ -72,6 +72,58 @@ test "a freeze while the cards are being named isn't in a reading" with scenario
   })
 }
 
+const freeze = "old search: frozen"
+
+// The scenes in a report, as they're printed.
+fn scenes_printed(options: Str) -> List<Text> {
+  printed = run_command(options).stdout
+  printed.split_text("\n\n")
+    .filter(part => part.starts_with("Visitor ") or part.starts_with("Before "))
+    .map(part => copy part)
+}
+
+// Only the teller's lines are indented by two spaces.
+fn has_freeze_after_line(scene: Str) -> Bool {
+  lines = scene.lines()
+  first = lines.find_where(line => line.starts_with("  ") and line[2] != ' ') else return false
+  lines[first..].any(line => line.contains(freeze))
+}
+
+fn check_choice_of_sample(options: Str) {
+  scenes = scenes_printed("{options} --transcript")
+  frozen = scenes.filter(scene => scene.starts_with("Visitor ") and scene.contains(freeze))
+  [sample] = scenes_printed(options) else panic("a report has one sample")
+  expect frozen.is_empty() or sample.contains(freeze)
+  expect sample
+    == (frozen.first_where(scene => has_freeze_after_line(scene))
+      else frozen.last()
+      else scenes.last())
+}
+
+type FewCards = Int where 1 <= it <= 12
+type Room = Int where 0 <= it <= 1500
+type FewVisitors = Int where 0 <= it <= 6
+
+test "the sample is the transcript's first freeze in mid-prophecy, or its last in a reading" (
+  cards: FewCards,
+  space: Room,
+  visitors: FewVisitors,
+  seed: Int,
+) with scenarios {
+  with_tool(() => {
+    check_choice_of_sample("--cards {cards} --space {space} --visitors {visitors} --seed {seed}")
+  })
+}
+
+// Drawn sessions seldom have only early freezes. Seed 9 has two in 1,200 bytes, and a calm ending.
+test "so it is in a range of spaces that fill just once or twice" with scenarios {
+  with_tool(() => {
+    check_choice_of_sample(
+      "--cards 3 --space {100 * each(8..=16)} --visitors 6 --seed {each(0..10)}"
+    )
+  })
+}
+
 test "--transcript prints every visitor, and the same summary" with scenarios {
   with_tool(() => {
     output = run_command("--cards 100 --space 2000 --visitors 5 --transcript").stdout
