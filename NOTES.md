@@ -22,6 +22,7 @@ These hold for the teller, and for any program that's given to `--run`.
 11. The teller, and programs without CUT, pay nothing for it, in their reports or in real time.
 12. A FOR is only said to have no NEXT when no line of the file has any other mistake.
 13. A program gives the same report, or the same refusal, whichever line ends it's saved with.
+14. If the old machine froze in any reading, the sample shows a freeze.
 
 ## Other rules
 - A machine that runs out of space stops, and so does one whose join would pass 255 bytes. The other
@@ -40,8 +41,9 @@ These hold for the teller, and for any program that's given to `--run`.
 - Only string work costs cycles. Printing, looping, dumping and picking random numbers are free.
 - The same options always print the same report, on any number of cores. Times and averages are
   rounded down.
-- Without `--transcript`, the report shows the first prophecy that the old machine froze in, or the
-  last scene if it froze in none.
+- Without `--transcript`, the sample is the first reading in which the old machine froze after the
+  teller's first line. If there's none, it's the last reading in which it froze at all, or else the
+  last scene. Naming the cards isn't a reading.
 - In a program, spaces may also begin or end a line, but can't be inside a word, a name or a number.
   A tab is only allowed in a REM, which may hold any bytes but a line end, or in a blank line.
   Numbers may have leading zeros, and the last line needs no line end.

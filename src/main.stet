@@ -35,15 +35,16 @@ fn run_with_transcript(setup: Setup) -> Outcome {
   })
 }
 
-// Prints the first prophecy that the old machine froze in, or failing that, the last scene.
+// Prints the first reading that the old machine froze in the middle of. Failing that, it prints the
+// last that it froze in at all, and failing that, the last scene.
 fn run_with_sample(setup: Setup) -> Outcome {
-  var sample: Scene? = none
+  var last_frozen: Scene? = none, last_other: Scene? = none
   outcome = session.run(setup, scene => {
-    sample = scene
+    if report.freezes_in_reading(scene) { last_frozen = scene } else { last_other = scene }
     if report.freezes_mid_prophecy(scene) { :no_more } else { :more }
   })
 
-  if sample is some(scene) { print_scene(scene) }
+  if (last_frozen else last_other) is some(scene) { print_scene(scene) }
   outcome
 }
 

@@ -43,6 +43,11 @@ pub fn transcript(scene: Scene) -> Text {
 
 fn aside(design: Design, what: Str) -> Text { "      . . . {title(design)}: {what} . . ." }
 
+// Whether the old machine froze at any point of a reading.
+pub fn freezes_in_reading(scene: Scene) -> Bool {
+  scene.stage is :reading(_) and scene.events.any(event => event is :pause(:searched, _))
+}
+
 // Whether the old machine froze in a reading, after the teller had begun to speak.
 pub fn freezes_mid_prophecy(scene: Scene) -> Bool {
   first_line = scene.events.find_where(event => event is :line(_)) else return false
