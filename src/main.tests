@@ -326,3 +326,5 @@ test "each kind of line end counts once in a refusal's place" with scenarios {
     expect run_source(source) == refusal("my.bas:4: this FOR has no NEXT")
   })
 }
+
+test "a file may begin with a byte-order mark" with scenarios { check_sample("mark") }
