@@ -280,8 +280,13 @@ table LineEnd | text: Str {
   cr          | "\r"
 }
 
-test "a file means the same with any mix of line ends" (lines: List<(Draft, LineEnd)>) {
-  var saved = ""
+const mark = "\u{feff}"
+
+test "a file means the same with any mix of line ends, and with or without a byte-order mark" (
+  lines: List<(Draft, LineEnd)>,
+  has_mark: Bool,
+) {
+  var saved: Text = if has_mark { mark } else { "" }
   for at, (draft, end) in lines {
     saved.add(draft.text(at))
 
@@ -292,4 +297,15 @@ test "a file means the same with any mix of line ends" (lines: List<(Draft, Line
   plain = source_of(lines.map(line => line.0))
   expect mistake_in(saved) == mistake_in(plain)
   if mistake_in(plain) is none { expect parse(saved).lines == parse(plain).lines }
+}
+
+test "only one whole mark is skipped, and only at the very start" {
+  expect mistake_in("{mark}{mark}1 REM") == (1, :no_number)
+  expect mistake_in(" {mark}1 REM") == (1, :no_number)
+  expect mistake_in(concat([mark.bytes[..each(1, 2)], "1 REM"])) == (1, :no_number)
+
+  start = each("", mark)
+  expect mistake_in("{start}\n{mark}1 REM") == (2, :no_number)
+  expect mistake_in("{start}1 PRINT \"{mark}\"") == (1, :unprintable)
+  expect mistake_in("{start}1 REM {mark}") is none
 }

@@ -79,14 +79,17 @@ echo >> my.bas
 expect_refusal 'my.bas: '
 
 # The limit is the same for a program, however it's saved.
-for end in '\n' '\r\n' '\r'; do
-  { printf "$end$end"'1 REM'; head -c $((64 * 1024 * 1024 - 7)) /dev/zero; } > my.bas
-  run 0
-  printf "$end" >> my.bas
-  expect_refusal "my.bas: it's too large"
+mark='\357\273\277'
+for start in '' "$mark"; do
+  for end in '\n' '\r\n' '\r'; do
+    { printf "$start$end$end"'1 REM'; head -c $((64 * 1024 * 1024 - 7)) /dev/zero; } > my.bas
+    run 0
+    printf "$end" >> my.bas
+    expect_refusal "my.bas: it's too large"
+  done
 done
 
-yes "$(printf '\r')" | head -n $((64 * 1024 * 1024)) > my.bas
+{ printf "$mark"; yes "$(printf '\r')" | head -n $((64 * 1024 * 1024)); } > my.bas
 run 0
 
 # A file that never ends is refused too.
