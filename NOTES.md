@@ -21,7 +21,8 @@ These hold for the teller, and for any program that's given to `--run`.
 10. A CUT never stops a machine, however full its string space is.
 11. The teller, and programs without CUT, pay nothing for it, in their reports or in real time.
 12. A FOR is only said to have no NEXT when no line of the file has any other mistake.
-13. A program gives the same report, or the same refusal, whichever line ends it's saved with.
+13. A program gives the same report, or the same refusal, whichever line ends it's saved with, and
+    with or without a byte-order mark.
 14. If the old machine froze in any reading, the sample shows a freeze.
 
 ## Other rules
@@ -53,7 +54,10 @@ These hold for the teller, and for any program that's given to `--run`.
   sample is printed when her session ends.
 - Whatever has been printed reaches a file or a pipe within about a second, however much work follows,
   unless the system refuses the thread that sees to it.
-- A file of over 64 MiB is refused as unreadable. Each line end counts as one byte of that.
+- One byte-order mark, EF BB BF, is skipped at the very start of a file. Anywhere else, those bytes
+  are only allowed in a REM.
+- A file of over 64 MiB is refused as unreadable. Each line end counts as one byte of that, and a mark
+  that's skipped doesn't count.
 - A refusal names the first line that's wrong, given only the lines above it. A NEXT that doesn't
   name the innermost loop is such a line. If there's none, it names the first FOR that's still open.
 - A DIM inside a loop is one declaration, and clears nothing as the loop repeats.

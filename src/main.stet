@@ -73,8 +73,8 @@ fn run_teller(options: Options) -> u8 {
 const max_source_bytes = 64 << 20
 
 fn read_source(path: Path) -> List<u8> {
-  // At worst, a file is all line ends of two bytes.
-  source = io.read(path, 2 * max_source_bytes)
+  // At worst, a file has a mark, and the rest is all line ends of two bytes.
+  source = io.read(path, basic.byte_order_mark.size + 2 * max_source_bytes)
   if source.size > max_source_bytes and basic.plain_size(source) > max_source_bytes {
     fail io.error(path, :too_large)
   }

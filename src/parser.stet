@@ -43,7 +43,7 @@ pub fn parse(source: [u8]) -> Program {
     last Lines.next returned none and Parser.add_line never failed
   }
 
-  var parser = Parser {}, lines = Lines { rest: source }
+  var parser = Parser {}, lines = Lines { rest: without_mark(source) }
   while lines.next() is some(text) {
     decreases lines.rest.size
 
@@ -59,8 +59,13 @@ pub fn parse(source: [u8]) -> Program {
   take parser.program
 }
 
-// A file's size with one byte for each line end, so that it doesn't depend on how it was saved.
-pub fn plain_size(source: [u8]) -> Size { source.replace("\r\n", "\n").size }
+// Some editors begin a file with these bytes, which are EF BB BF.
+pub const byte_order_mark = "\u{feff}"
+
+fn without_mark(source: [u8]) -> [u8] { source.strip_prefix(byte_order_mark) else source }
+
+// A file's size with no mark and one byte for each line end, which is the same however it's saved.
+pub fn plain_size(source: [u8]) -> Size { without_mark(source).replace("\r\n", "\n").size }
 
 // A file's lines that aren't blank. Each ends at LF, CR LF or CR. `place` is that of the latest.
 type Lines { rest: [u8], place: Size = 0 }
