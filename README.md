@@ -39,7 +39,8 @@ Other things to try:
 
 It exits with 1 if a machine had to stop, and with 2 for a bad option or program. On a real
 computer with four cores and AVX-512, the default run takes about 3 ms. A long one with nearly all
-of RAM in use (`--cards 4000 --space 53000 --visitors 20000`) takes about 0.12 s and 1.5 MB.
+of RAM in use (`--cards 4000 --space 53000 --visitors 20000`) takes about 0.12 s and 3 MB. What's
+printed reaches a file or a pipe within about a second, so a run that you interrupt keeps its output.
 
 ## Running your own program
 `--run FILE` runs a small BASIC program on both machines, in place of the teller. Its only other
@@ -72,7 +73,7 @@ a live string are its back-link, low byte first. After a dead one, they're its l
       $0009  13 bytes free
 
 Each line has a number, higher than the last, and one statement. Numbers are 0 to 65535, and spaces
-are optional.
+are optional. A line ends at LF, CR LF or CR, and the file may begin with a byte-order mark.
 
 | Statement | What it does |
 |-|-|
@@ -92,7 +93,8 @@ order of first mention, and an array gets all of its own at its DIM.
 
 A machine stops if it runs out of space, or a join would pass 255 bytes. It then skips everything
 but DUMP, and the run ends when both have stopped. Any other mistake is refused before anything
-runs, by its place in the file, as in `bad.bas:5`. A file may have up to 64 MiB.
+runs, by its place in the file, as in `bad.bas:5`. That's the first line that's wrong, or if there's
+none, the first FOR that has no NEXT. A file may have up to 64 MiB, counting each line end as one byte.
 
 ## How it works
 A string variable is a descriptor of three bytes: a length and an address. Strings pile up from the
@@ -114,7 +116,7 @@ it leads to a descriptor whose string ends there.
 
 src/layout.stet has the memory map, src/cycles.stet the prices, and src/words.stet the prophecies.
 Your own program is read by src/parser.stet and run by src/interpreter.stet, and src/dump.stet lists
-the string space.
+the string space. src/output.stet flushes the output while the machines work.
 
 ## How far to trust it
 **Proved,** for both machines and any size of RAM, in the tuned code that really runs:
@@ -135,6 +137,8 @@ the string space.
   whole run of garbage, or the free space. A dump changes nothing.
 - Parsing ends on any file, and doesn't panic unless its count of variables overflows, which there
   are too few names for.
+- A FOR is only said to have no NEXT once the parser has reached the end of the file, and has refused
+  no line. No line that it reads holds a CR or an LF.
 - Each of the old collector's searches finds the next live string down.
 - Collections, LETs and CUTs count just the steps that the Sibyl-79 would take, such as copying a byte
   or reading a descriptor. A LET counts one pause for each join that didn't fit. The counts of a LET
@@ -175,10 +179,15 @@ these checks notice damage is only tested, by spoiling a machine on purpose.
 - A session passes every statement to the machines, and less room never changes a fortune.
 - Each collection's price matches formulas worked out by hand.
 - A transcript shows just the pauses that the figures describe.
-- No subscript of an accepted program leaves its array, and a refusal names the first bad line.
+- No subscript of an accepted program leaves its array. A refusal names the first bad line, or else
+  the first FOR that's left open.
+- A file gets the same answer with any line ends, and with or without a byte-order mark.
+- If the old machine froze in any reading, the sample shows a freeze.
+- What's been printed reaches a file or a pipe while long work goes on.
 - Generated programs show the same lines, pauses and dumps as a plain model of both machines, down
   to the text of each dead string.
 - The report's wording and figures, its message for running out, and the exit codes.
 
 The proved code is also tested against plain models, on generated programs. The scripts in test/
-run the built program with all of RAM in use, on one, two and four cores, and on the largest files.
+run the built program with all of RAM in use, on one, two and four cores, and on the largest files,
+and interrupt it in the middle of long work.
