@@ -1,8 +1,5 @@
 # Notes
 
-## Open questions about the spec
-None.
-
 ## Rules that must always hold
 These hold for the teller, and for any program that's given to `--run`.
 1. A collection never changes a live string, even one that's halfway through being joined.
@@ -15,15 +12,22 @@ These hold for the teller, and for any program that's given to `--run`.
    machines. The old collector really makes its searches, though they may run in any order.
 7. A dump shows what's really in RAM, and accounts for every byte of string space exactly once.
    Looking changes no string, address or figure.
-8. No file crashes the command. A program is either refused before any of it runs, or run.
+8. No file crashes the command, given enough real memory: see [Limits](README.md#limits). A program
+   is either refused before any of it runs, or run.
 9. After a CUT, each running machine's variable holds just the characters that were to be kept, and
-   no other variable's text has changed.
-10. A CUT never stops a machine, however full its string space is.
-11. The teller, and programs without CUT, pay nothing for it, in their reports or in real time.
-12. A FOR is only said to have no NEXT when no line of the file has any other mistake.
-13. A program gives the same report, or the same refusal, whichever line ends it's saved with, and
-    with or without a byte-order mark.
-14. If the old machine froze in any reading, the sample shows a freeze.
+   no other variable's text has changed. A CUT never stops a machine, however full its space is.
+10. A refusal names the first line that's wrong, given only the lines above it. A NEXT that doesn't
+    name the innermost loop is such a line. Only if there's none does it name the first FOR that's
+    still open.
+11. A program gives the same report, or the same refusal, whichever line ends it's saved with, and
+    with or without a byte-order mark. A line ends at LF, CR LF or a CR alone, even in a REM or inside
+    quotes, and a file may mix them. One mark, EF BB BF, is skipped at the very start, and anywhere
+    else those bytes are only allowed in a REM. A file of over 64 MiB is refused as unreadable,
+    counting one byte for each line end and none for a mark that's skipped.
+12. If the old machine froze in any reading, the sample shows a freeze. The sample is the scene
+    that's printed without `--transcript`. It's the first reading in which the old machine froze
+    after the teller's first line, or else the last in which it froze at all, or else the last scene.
+    Naming the cards isn't a reading.
 
 ## Other rules
 - A machine that runs out of space stops, and so does one whose join would pass 255 bytes. The other
@@ -42,24 +46,13 @@ These hold for the teller, and for any program that's given to `--run`.
 - Only string work costs cycles. Printing, looping, dumping and picking random numbers are free.
 - The same options always print the same report, on any number of cores. Times and averages are
   rounded down.
-- Without `--transcript`, the sample is the first reading in which the old machine froze after the
-  teller's first line. If there's none, it's the last reading in which it froze at all, or else the
-  last scene. Naming the cards isn't a reading.
 - In a program, spaces may also begin or end a line, but can't be inside a word, a name or a number.
   A tab is only allowed in a REM, which may hold any bytes but a line end, or in a blank line.
   Numbers may have leading zeros, and the last line needs no line end.
-- A line ends at LF, at CR LF or at a CR alone, even in a REM or inside quotes. Each is one line end
-  in a refusal's place, and a file may mix them.
 - A program's output is printed as it runs, and nothing limits how long that takes. The teller's
   sample is printed when her session ends.
 - Whatever has been printed reaches a file or a pipe within about a second, however much work follows,
   unless the system refuses the thread that sees to it.
-- One byte-order mark, EF BB BF, is skipped at the very start of a file. Anywhere else, those bytes
-  are only allowed in a REM.
-- A file of over 64 MiB is refused as unreadable. Each line end counts as one byte of that, and a mark
-  that's skipped doesn't count.
-- A refusal names the first line that's wrong, given only the lines above it. A NEXT that doesn't
-  name the innermost loop is such a line. If there's none, it names the first FOR that's still open.
 - A DIM inside a loop is one declaration, and clears nothing as the loop repeats.
 - A CUT costs 250 cycles, even if it cuts nothing. With links, shortening a string also writes a
   back-link and a dead marker, and cutting it to 0 writes just the dead marker.

@@ -96,6 +96,17 @@ but DUMP, and the run ends when both have stopped. Any other mistake is refused 
 runs, by its place in the file, as in `bad.bas:5`. That's the first line that's wrong, or if there's
 none, the first FOR that has no NEXT. A file may have up to 64 MiB, counting each line end as one byte.
 
+## Limits
+- Adding to a string needs about three times its length, because the old string, a copy of it and
+  the longer one all take room at once. With 100 bytes in `A$` and `--space 300`, `A$ = A$ + "S"`
+  stops both machines, though the figures show about 200 bytes to spare.
+- A file near 64 MiB can take 1.1 GB of real memory. Without enough, the command stops with exit
+  code 102.
+- The old collector really searches, so thousands of collections of a full RAM take many real
+  seconds.
+- The back-links' collector pays for each filler that a CUT leaves. In a space full of fillers, it can
+  pause longer than the old search.
+
 ## How it works
 A string variable is a descriptor of three bytes: a length and an address. Strings pile up from the
 top of RAM, and each `+` leaves garbage. When the space is full, a collector packs the live strings
