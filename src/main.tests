@@ -1,11 +1,35 @@
 // These tests run the real main on a simulated machine.
 import server/scenarios { CommandResult, run_command, write_file }
 
+const default_report: [u8] = embed "../test/default.out"
 const small_report: [u8] = embed "../test/small.out"
+const transcript_report: [u8] = embed "../test/transcript.out"
+const no_room_report: [u8] = embed "../test/no_room_for_links.out"
+const no_visitors_report: [u8] = embed "../test/no_visitors.out"
 const early_freeze_report: [u8] = embed "../test/early_freeze.out"
 const no_freeze_report: [u8] = embed "../test/no_freeze.out"
 
 fn with_tool(scene: fn()) { scenarios.run(main, autostart: false, scene) }
+
+test "the whole report with no options" with scenarios {
+  with_tool(() => {
+    expect run_command("") == CommandResult { stdout: default_report.utf8_lossy() }
+  })
+}
+
+test "the whole report with a transcript, in which both machines pause often" with scenarios {
+  with_tool(() => {
+    expect run_command("--cards 3 --space 260 --visitors 2 --seed 5 --transcript")
+      == CommandResult { stdout: transcript_report.utf8_lossy() }
+  })
+}
+
+test "the whole report when the strings fit and their links don't" with scenarios {
+  with_tool(() => {
+    expect run_command("--space 30000")
+      == CommandResult { exit_code: 1, stdout: no_room_report.utf8_lossy() }
+  })
+}
 
 test "the whole report for a small deck" with scenarios {
   with_tool(() => {
@@ -148,8 +172,8 @@ test "a statement that collects twice is shown with both of its pauses" with sce
 
 test "a session that never fills the space says so" with scenarios {
   with_tool(() => {
-    result = run_command("--cards 1 --visitors 0")
-    expect result.exit_code == 0 and result.stdout.contains("never had to collect")
+    expect run_command("--cards 1 --visitors 0")
+      == CommandResult { stdout: no_visitors_report.utf8_lossy() }
   })
 }
 
@@ -285,6 +309,14 @@ test "a CUT needs no free space, and makes room for a later LET" with scenarios 
 
 test "an array's elements can be cut in a loop, more than once" with scenarios {
   check_sample("names")
+}
+
+test "a CUT of one byte leaves a filler, and a CUT of two an empty dead string" with scenarios {
+  check_sample("trim", "--space 20")
+}
+
+test "a DIM in a loop clears nothing, and only the links may need a collection" with scenarios {
+  check_sample("again", "--space 24")
 }
 
 test "a machine that has stopped skips CUT" with scenarios {
