@@ -28,11 +28,6 @@ pub type Run {
 
 pub data Outcome { searched: Run, linked: Run }
 
-// The bytes of RAM that a program's descriptors take, before any string space.
-pub fn descriptor_bytes_for(program: Program) -> Size {
-  machine.descriptors_for(program.variables) * layout.descriptor_bytes
-}
-
 // Passes each event to `show` as it happens, since loops can make more than memory would hold.
 pub fn run(program: Program, space_bytes: Size, show: fn(Event)) -> Outcome {
   // Neither machine is reported without its audit, which is the only way to know this.

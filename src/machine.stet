@@ -23,7 +23,12 @@ pub type Machine {
   claim @space.string(@space.descriptors - 1).is_empty()
 
 // A machine has a descriptor for each variable, and one for the string that LET is building.
-pub fn descriptors_for(variables: Size) -> Size { variables + 1 }
+fn descriptors_for(variables: Size) -> Size { variables + 1 }
+
+// The string space that fits in RAM beside those descriptors. It's negative if they don't fit.
+pub fn max_space_bytes(variables: Size) -> Int {
+  layout.max_ram_bytes - descriptors_for(variables) * layout.descriptor_bytes
+}
 
 pub fn Machine.new(design: Design, variables: Size, space_bytes: Size) -> Machine {
   claim result.space.design == design and result.space.capacity() == space_bytes

@@ -3,7 +3,7 @@ import io
 import system
 import ./basic
 import ./interpreter
-import ./layout
+import ./machine
 import ./output
 import ./report
 import ./session { Outcome, Scene, Setup }
@@ -56,7 +56,7 @@ fn run_teller(options: Options) -> u8 {
     seed: options.seed else 1979,
   }
 
-  room = layout.max_ram_bytes - session.descriptor_bytes_for(setup.cards)
+  room = machine.max_space_bytes(teller.variables_for(setup.cards))
   if setup.space_bytes > room {
     problem: LogLine = "with --cards {setup.cards}, RAM only has room for --space {room}"
     return cli.report(cli.invalid(program, problem))
@@ -87,7 +87,7 @@ fn refuse(reason: Str) -> u8 { io.report(2, system.unquoted_line("{program}: {re
 fn run_file(path: Path, name: Str, space_bytes: Size) -> u8 {
   source = read_source(path) catch e { return refuse(e.unquoted()) }
   parsed = basic.parse(source) catch e { return refuse("{name}:{e.place}: {e.problem.message}") }
-  room = layout.max_ram_bytes - interpreter.descriptor_bytes_for(parsed)
+  room = machine.max_space_bytes(parsed.variables)
   if space_bytes > room { return refuse("{name}: {report.lack_of_ram(parsed, room)}") }
 
   Console.print("{report.program_heading(name, parsed, space_bytes)}\n")

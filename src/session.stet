@@ -28,11 +28,6 @@ pub type Run {
 
 pub data Outcome { setup: Setup, searched: Run, linked: Run }
 
-// The bytes of RAM that a deck's descriptors take, before any string space.
-pub fn descriptor_bytes_for(cards: Cards) -> Size {
-  machine.descriptors_for(teller.variables_for(cards)) * layout.descriptor_bytes
-}
-
 // What a watcher wants after a scene.
 pub type Interest = more | no_more
 
