@@ -5,63 +5,58 @@
 // A difference could only be a bug in this program, so it's a panic.
 import ./basic { Line, Number, Operand, Program, Variable }
 import ./layout { Design, Slot }
-import ./machine { Machine }
+import ./pair { Pair, Record, Run, Stop }
 import ./space { Part, Row }
-
-pub data Stop { reason: machine.Error, line: Number }
 
 // A pause is one collection.
 pub type Event =
   | printed([u8])
   | pause(Design, cycles: Int, line: Number)
   | bytes_free(Design, Int)
-  | stopped(Design, Stop)
+  | stopped(Design, Stop<Number>)
   | dump(Design, List<Row>, line: Number)
 
-// One machine's part in the run.
-pub type Run {
-  pub readonly machine: Machine,
-  pub readonly lines_printed: Size = 0,
-  pub readonly stop: Stop? = none,
-}
-  claim @stop is none or @machine.space.is_sound()
-
-pub data Outcome { searched: Run, linked: Run }
-
 // Passes each event to `show` as it happens, since loops can make more than memory would hold.
-pub fn run(program: Program, space_bytes: Size, show: fn(Event)) -> Outcome {
-  // Neither machine is reported without its audit, which is the only way to know this.
-  claim result.searched.machine.space.is_sound() and result.linked.machine.space.is_sound()
+pub fn run(program: Program, space_bytes: Size, show: fn(Event)) -> Pair<Number> {
+  claim result.is_audited()
 
   var interpreter = Interpreter(program.variables, space_bytes)
   interpreter.run_lines(program.lines, show)
   interpreter.finish()
 }
 
+// What each of the program's variables should hold, by its slot.
+type Expected { texts: List<List<u8>> }
+
+Expected is Record {
+  fn holds(self, variable: Slot, text: [u8]) -> Bool { @texts[variable] == text }
+}
+
+fn Expected.text_of(self, part: Part) -> [u8] {
+  match part {
+    :literal(listing, length) => listing[listing.size - length..]
+    :string(slot) => @texts[slot]
+  }
+}
+
+// Each run's outputs are the lines that it has printed, and it stops at a line's number.
 type Interpreter {
-  searched: Run,
-  linked: Run,
-  expected: List<List<u8>>,  // What each variable should hold. It needs no collector.
+  runs: Pair<Number>,
+  expected: Expected,
   loop_numbers: [Number; basic.letters] = [0; basic.letters],
 }
-  // Until one of them stops, the machines hold the same strings, and so print the same lines.
-  claim if @searched.is_running() and @linked.is_running() {
-    @searched.machine.space.has_strings_of(@linked.machine.space)
-  }
+  claim @runs.agrees()
 
 fn Interpreter.new(variables: Size, space_bytes: Size) -> Interpreter {
   Interpreter {
-    searched: Run { machine: Machine(:searched, variables, space_bytes) },
-    linked: Run { machine: Machine(:linked, variables, space_bytes) },
-    expected: List.filled(variables, List<u8>()),
+    runs: Pair(variables, space_bytes),
+    expected: Expected { texts: List.filled(variables, List<u8>()) },
   }
 }
 
-fn Interpreter.is_stuck(self) -> Bool { not @searched.is_running() and not @linked.is_running() }
-
 fn Interpreter.run_lines(edit self, lines: [Line], show: fn(Event)) {
   for line in lines {
-    if @is_stuck() { return }
+    if @runs.both_stopped() { return }
 
     match line.statement {
       :let(target, operands) =>
@@ -71,7 +66,7 @@ fn Interpreter.run_lines(edit self, lines: [Line], show: fn(Event)) {
       :repeat(header, body) => for number in header.first..=header.last {
         @loop_numbers[header.letter] = number
         @run_lines(body, show)
-        if @is_stuck() { return }
+        if @runs.both_stopped() { return }
       }
       :collect => @collect(line.number, show)
       :dump => @dump(line.number, show)
@@ -94,143 +89,85 @@ fn Interpreter.part_for(self, operand: Operand) -> Part {
 }
 
 fn Interpreter.let(edit self, variable: Slot, parts: [Part], line: Number, show: fn(Event)) {
-  proof space.designs_join_alike(@searched.machine.space, @linked.machine.space, parts)
-  @searched.let(variable, parts, line, @expected, show)
-  @linked.let(variable, parts, line, @expected, show)
-  if @is_stuck() { return }
+  proof space.designs_join_alike(@runs.searched.machine.space, @runs.linked.machine.space, parts)
+  let_on(edit @runs.searched, variable, parts, line, @expected, show)
+  let_on(edit @runs.linked, variable, parts, line, @expected, show)
+  if @runs.both_stopped() { return }
 
   var joined = List<u8>()
-  for part in parts { joined.extend(expected_text(@expected, part)) }
-  @expected[variable] = joined
+  for part in parts { joined.extend(@expected.text_of(part)) }
+  @expected.texts[variable] = joined
 }
 
 fn Interpreter.cut(edit self, variable: Slot, keep: Size) {
-  @searched.cut(variable, keep)
-  @linked.cut(variable, keep)
-  @expected[variable].truncate(keep)
+  @runs.searched.cut(variable, keep)
+  @runs.linked.cut(variable, keep)
+  @expected.texts[variable].truncate(keep)
 }
 
 fn Interpreter.print(edit self, part: Part, show: fn(Event)) {
-  text = expected_text(@expected, part)
-  @searched.print(part, text)
-  @linked.print(part, text)
+  text = @expected.text_of(part)
+  print_on(edit @runs.searched, part, text)
+  print_on(edit @runs.linked, part, text)
   show(:printed(text))
 }
 
 fn Interpreter.collect(edit self, line: Number, show: fn(Event)) {
-  @searched.collect(line, show)
-  @linked.collect(line, show)
+  collect_on(edit @runs.searched, line, show)
+  collect_on(edit @runs.linked, line, show)
 }
 
 // Since this only reads `self`, looking can't change anything.
 fn Interpreter.dump(self, line: Number, show: fn(Event)) {
-  @searched.dump(line, show)
-  @linked.dump(line, show)
+  dump_on(@runs.searched, line, show)
+  dump_on(@runs.linked, line, show)
 }
 
-fn expected_text(expected: [List<u8>], part: Part) -> [u8] {
-  match part {
-    :literal(listing, length) => listing[listing.size - length..]
-    :string(slot) => expected[slot]
-  }
+fn Interpreter.finish(take self) -> Pair<Number> {
+  claim result.is_audited()
+
+  @runs.searched.finish(@expected)
+  @runs.linked.finish(@expected)
+  take @runs
 }
 
-// A machine that has stopped was audited then.
-fn Interpreter.finish(take self) -> Outcome {
-  claim result.searched.machine.space.is_sound() and result.linked.machine.space.is_sound()
+// The rest of this file runs a statement on one machine, and shows what came of it.
 
-  if @searched.is_running() { @searched.audit(@expected) }
-  if @linked.is_running() { @linked.audit(@expected) }
-  Outcome { searched: take @searched, linked: take @linked }
-}
-
-pub fn Run.is_running(self) -> Bool { @stop is none }
-
-// `expected` is what the variables hold before the statement, and still have to if it fails.
-fn Run.let(
-  edit self,
+fn let_on(
+  edit side: Run<Number>,
   variable: Slot,
   parts: [Part],
   line: Number,
-  expected: [List<u8>],
+  expected: Expected,
   show: fn(Event),
 ) {
-  spec was = old @machine.space
+  if not side.is_running() { return }
 
-  // A machine either carries out the statement, or stops with no string changed.
-  claim if @is_running() {
-    @machine.space.string(variable) == was.joined(parts)
-      and @machine.space.changes_only(was, variable)
-  } else {
-    @machine.space.changes_nothing(was)
-  }
-
-  // It only stops if it has to, and then stays as it is.
-  claim if (old self).is_running() and @stop is some(stop) {
-    stop.line == line and match stop.reason {
-      :string_too_long => was.joined(parts).size > 255
-      :out_of_space => any done in 0..parts.size { machine.lacks_room(was, parts, done) }
-    }
-  }
-
-  claim (old self).is_running() or identical(self, old self)
-
-  if not @is_running() { return }
-
-  @machine.let(variable, parts) catch reason {
-    @audit(expected)
-    @stop = Stop { reason, line }
-  }
-
-  @show_pauses(line, show)
-  if @stop is some(stop) { show(:stopped(@machine.space.design, stop)) }
+  side.let(variable, parts, line, expected)
+  show_pauses(side, line, show)
+  if side.stop is some(stop) { show(:stopped(side.machine.space.design, stop)) }
 }
 
-fn Run.cut(edit self, variable: Slot, keep: Size) {
-  // A running machine carries it out, however full it is. One that has stopped stays as it is.
-  claim @stop == old @stop
-  claim if @is_running() {
-    @machine.space.is_cut_from(old @machine.space, variable, keep)
-  } else {
-    identical(self, old self)
-  }
+fn collect_on(edit side: Run<Number>, line: Number, show: fn(Event)) {
+  if not side.is_running() { return }
 
-  if @is_running() { @machine.cut(variable, keep) }
+  side.collect()
+  show_pauses(side, line, show)
+  show(:bytes_free(side.machine.space.design, side.machine.space.free_bytes()))
 }
 
-fn Run.collect(edit self, line: Number, show: fn(Event)) {
-  claim @machine.space.changes_nothing(old @machine.space) and @stop == old @stop
-  claim (old self).is_running() or identical(self, old self)
-
-  if not @is_running() { return }
-
-  @machine.collect()
-  @show_pauses(line, show)
-  show(:bytes_free(@machine.space.design, @machine.space.free_bytes()))
+fn show_pauses(side: Run<Number>, line: Number, show: fn(Event)) {
+  for cycles in side.machine.pauses.latest { show(:pause(side.machine.space.design, cycles, line)) }
 }
 
-fn Run.show_pauses(self, line: Number, show: fn(Event)) {
-  for cycles in @machine.pauses.latest { show(:pause(@machine.space.design, cycles, line)) }
-}
+fn print_on(edit side: Run<Number>, part: Part, expected: [u8]) {
+  if not side.is_running() { return }
 
-fn Run.print(edit self, part: Part, expected: [u8]) {
-  if not @is_running() { return }
-
-  if @machine.space.bytes_of(part) != expected { panic("a machine printed the wrong line") }
-  @lines_printed += 1
+  if side.machine.space.bytes_of(part) != expected { panic("a machine printed the wrong line") }
+  side.count_output()
 }
 
 // This is all that a machine still does once it has stopped.
-fn Run.dump(self, line: Number, show: fn(Event)) {
-  show(:dump(@machine.space.design, @machine.space.dump(), line))
-}
-
-fn Run.audit(self, expected: [List<u8>]) {
-  claim @machine.space.is_sound()
-  claim every variable, text in expected { @machine.space.string(variable) == text }
-
-  if not @machine.space.is_sound() { panic("the string space is damaged") }
-  for variable, text in expected {
-    if @machine.space.text(variable) != text { panic("a live string has changed") }
-  }
+fn dump_on(side: Run<Number>, line: Number, show: fn(Event)) {
+  show(:dump(side.machine.space.design, side.machine.space.dump(), line))
 }

@@ -8,11 +8,11 @@ fn describe(event: Event) -> Text {
     :pause(design, _, line) => "{design.name} pauses in {line}"
     :bytes_free(design, count) => "{design.name} has {count} free"
     :dump(design, _, line) => "{design.name} dumps in {line}"
-    :stopped(design, stop) => "{design.name} {stop.reason.name} in {stop.line}"
+    :stopped(design, stop) => "{design.name} {stop.reason.name} in {stop.place}"
   }
 }
 
-fn events_of(source: Str, space_bytes: Size = 1000) -> (List<Text>, Outcome) {
+fn events_of(source: Str, space_bytes: Size = 1000) -> (List<Text>, Pair<Number>) {
   var events = List<Text>()
   outcome = run(basic.parse(source), space_bytes, event => events.push(describe(event)))
   (events, outcome)
@@ -21,7 +21,7 @@ fn events_of(source: Str, space_bytes: Size = 1000) -> (List<Text>, Outcome) {
 test "a variable starts empty, and each line is printed once for both machines" {
   (events, outcome) = events_of("1 PRINT A$\n2 A$=\"HA\"\n3 A$=A$+B$+A$\n4 PRINT A$\n5 PRINT \"!\"")
   expect events == ["", "HAHA", "!"]
-  expect outcome.searched.lines_printed == 3 and outcome.linked.lines_printed == 3
+  expect outcome.searched.outputs == 3 and outcome.linked.outputs == 3
 }
 
 test "each collection is shown, the old machine's first, and the one with room carries on" {
@@ -34,7 +34,7 @@ test "each collection is shown, the old machine's first, and the one with room c
     "ABC",
   ]
 
-  expect outcome.searched.lines_printed == 1 and outcome.linked.lines_printed == 0
+  expect outcome.searched.outputs == 1 and outcome.linked.outputs == 0
   expect outcome.linked.machine.space.text(0) == "OWL"
 }
 
@@ -120,8 +120,8 @@ fn holding_owls() -> Interpreter {
 
 fn spoiled(design: Design, variable: Slot) -> Interpreter {
   var interpreter = holding_owls()
-  edit side = if design is :searched { interpreter.searched } else { interpreter.linked }
-  side.machine.let(variable, [Part.of("EEL")])
+  edit side = if design is :searched { interpreter.runs.searched } else { interpreter.runs.linked }
+  pair.spoil_string(edit side, variable, "EEL")
   interpreter
 }
 
@@ -155,7 +155,7 @@ test "so is a wrong line, before it's printed" {
 
 test "so is a back-link that leads to the wrong descriptor" {
   var interpreter = holding_owls()
-  machine.misdirect_link(edit interpreter.linked.machine, 0)
+  pair.misdirect_link(edit interpreter.runs.linked, 0)
   sim.allow_panics(1)
   expect panic_in("", interpreter) == "the string space is damaged"
 }

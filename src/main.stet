@@ -5,8 +5,9 @@ import ./basic
 import ./interpreter
 import ./machine
 import ./output
+import ./pair { Pair }
 import ./report
-import ./session { Outcome, Scene, Setup }
+import ./session { Scene, Setup, Stage }
 import ./teller { Cards }
 
 // Runs a fortune teller on an imaginary 1979 computer, and times its string collection pauses with
@@ -26,9 +27,13 @@ Options is cli.Cli { space as "--space BYTES", run as "--run FILE" }
 
 const program = "freeze"
 
+fn exit_code<Place: Plain>(outcome: Pair<Place>) -> u8 {
+  if outcome.both_running() { 0 } else { 1 }
+}
+
 fn print_scene(scene: Scene) { Console.print("{report.transcript(scene)}\n") }
 
-fn run_with_transcript(setup: Setup) -> Outcome {
+fn run_with_transcript(setup: Setup) -> Pair<Stage> {
   session.run(setup, scene => {
     print_scene(scene)
     :more
@@ -37,7 +42,7 @@ fn run_with_transcript(setup: Setup) -> Outcome {
 
 // Prints the first reading that the old machine froze in the middle of. Failing that, it prints the
 // last that it froze in at all, and failing that, the last scene.
-fn run_with_sample(setup: Setup) -> Outcome {
+fn run_with_sample(setup: Setup) -> Pair<Stage> {
   var last_frozen: Scene? = none, last_other: Scene? = none
   outcome = session.run(setup, scene => {
     if report.freezes_in_reading(scene) { last_frozen = scene } else { last_other = scene }
@@ -65,7 +70,7 @@ fn run_teller(options: Options) -> u8 {
   Console.print("{report.heading(setup)}\n")
   outcome = if options.transcript { run_with_transcript(setup) } else { run_with_sample(setup) }
   Console.print(report.summary(outcome))
-  if outcome.searched.is_running() and outcome.linked.is_running() { 0 } else { 1 }
+  exit_code(outcome)
 }
 
 // The ticket sets no limit, but without one an endless file would use up memory and crash us. This
@@ -100,7 +105,7 @@ fn run_file(path: Path, name: Str, space_bytes: Size) -> u8 {
 
   if has_shown { Console.print("") }
   Console.print(report.program_summary(outcome))
-  if outcome.searched.is_running() and outcome.linked.is_running() { 0 } else { 1 }
+  exit_code(outcome)
 }
 
 fn main() -> u8 {

@@ -2,7 +2,7 @@
 part of report
 
 import printf
-import ./basic { Program }
+import ./basic { Number, Program }
 import ./interpreter
 import ./space { Row }
 
@@ -28,7 +28,7 @@ pub fn program_event(event: interpreter.Event, names: [Text]) -> Text {
     :pause(design, cycle_count, line) =>
       aside(design, "frozen for {clock_time(cycle_count)} in line {line}")
     :bytes_free(design, count) => aside(design, "{counted(count, "byte")} free")
-    :stopped(design, stop) => aside(design, "{complaint(stop.reason)} in line {stop.line}")
+    :stopped(design, stop) => aside(design, "{complaint(stop.reason)} in line {stop.place}")
     :dump(design, rows, line) => {
       lines = rows.map(row => "\n  {address_text(row.address)}  {row_text(design, row, names)}")
       "String space at line {line} ({title(design)}):{lines.join("")}"
@@ -63,10 +63,10 @@ fn hex(number: Int, digits: Size) -> Text { number.hex(digits).upper_ascii() }
 fn ascii(text: [u8]) -> Str { text.utf8() else panic("a program's strings are ASCII") }
 
 // The interpreter has checked each machine against its record, or it would have panicked.
-pub fn program_summary(outcome: interpreter.Outcome) -> Text {
+pub fn program_summary(outcome: Pair<Number>) -> Text {
   var lines =
     [program_stop(outcome.searched), program_stop(outcome.linked)].filter_map(line => line)
-  shared = min(outcome.searched.lines_printed, outcome.linked.lines_printed)
+  shared = min(outcome.searched.outputs, outcome.linked.outputs)
   if shared > 0 {
     lines.push("Both machines printed the same {counted(shared, "line")}.")
   }
@@ -77,11 +77,9 @@ pub fn program_summary(outcome: interpreter.Outcome) -> Text {
   "{columns}\n\n{lines.join("\n")}"
 }
 
-fn program_column(run: interpreter.Run) -> Column {
-  column("Lines printed", run.lines_printed, run.machine)
-}
+fn program_column(run: Run<Number>) -> Column { column("Lines printed", run.outputs, run.machine) }
 
-fn program_stop(run: interpreter.Run) -> Text? {
+fn program_stop(run: Run<Number>) -> Text? {
   stop = try run.stop
-  stop_notice(stop.reason, run.machine.space.design, "in line {stop.line}")
+  stop_notice(stop.reason, run.machine.space.design, "in line {stop.place}")
 }

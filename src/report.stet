@@ -5,7 +5,8 @@ import unicode
 import ./cycles
 import ./layout { Design }
 import ./machine { Machine }
-import ./session { Outcome, Run, Scene, Setup }
+import ./pair { Pair, Run }
+import ./session { Scene, Setup, Stage }
 
 table title(design: Design) -> Str {
   :searched => "old search"
@@ -55,7 +56,7 @@ pub fn freezes_mid_prophecy(scene: Scene) -> Bool {
     and scene.events[first_line..].any(event => event is :pause(:searched, _))
 }
 
-pub fn summary(outcome: Outcome) -> Text {
+pub fn summary(outcome: Pair<Stage>) -> Text {
   [
     figures(teller_column(outcome.searched), teller_column(outcome.linked)),
     why_it_freezes(outcome.searched.machine),
@@ -74,7 +75,7 @@ fn figures(searched: Column, linked: Column) -> Text {
   unicode.format_table(rows, [:left, :right, :right]).trim_end()
 }
 
-fn teller_column(run: Run) -> Column { column("Fortunes told", run.fortunes_told, run.machine) }
+fn teller_column(run: Run<Stage>) -> Column { column("Fortunes told", run.outputs, run.machine) }
 
 fn column(output_label: Str, output_count: Size, machine: Machine) -> Column {
   pauses = machine.pauses
@@ -123,10 +124,10 @@ fn the_cure(linked: Machine) -> Text {
 
 // The session has checked each machine against the teller or a copy of her, or it would have
 // panicked.
-fn verdict(outcome: Outcome) -> Text {
+fn verdict(outcome: Pair<Stage>) -> Text {
   var lines =
     [out_of_space(outcome.searched), out_of_space(outcome.linked)].filter_map(line => line)
-  shared = min(outcome.searched.fortunes_told, outcome.linked.fortunes_told)
+  shared = min(outcome.searched.outputs, outcome.linked.outputs)
   if shared > 0 {
     lines.push("Both machines told the same {counted(shared, "fortune")}.")
   }
@@ -137,8 +138,8 @@ fn verdict(outcome: Outcome) -> Text {
 
 const checked = "Checked: every live string is intact, and every back-link leads to its owner."
 
-fn out_of_space(run: Run) -> Text? {
-  when = match try run.ran_out {
+fn out_of_space(run: Run<Stage>) -> Text? {
+  when = match (try run.stop).place {
     :dealing => "while naming the cards"
     :reading(visitor) => "during visitor {visitor.with_commas()}'s reading"
   }

@@ -3,7 +3,7 @@ import sim
 import tasks
 import ./space { Part }
 
-fn scenes_of(setup: Setup, most_scenes: Int = Int.max_value()) -> (List<Scene>, Outcome) {
+fn scenes_of(setup: Setup, most_scenes: Int = Int.max_value()) -> (List<Scene>, Pair<Stage>) {
   var scenes = List<Scene>()
   outcome = run(setup, scene => {
     scenes.push(scene)
@@ -39,15 +39,15 @@ test "less room may cut a session short, but never changes what's said" (
   expect words_of(uncollected).strip_prefix(words_of(scenes)) is not none
 
   for side in [outcome.searched, outcome.linked] {
-    match side.ran_out {
-      none => expect side.fortunes_told == 2 and words_of(scenes) == words_of(uncollected)
-      some(:dealing) => expect side.fortunes_told == 0
-      some(:reading(visitor)) => expect side.fortunes_told == visitor - 1
+    match side.stop?.place {
+      none => expect side.outputs == 2 and words_of(scenes) == words_of(uncollected)
+      some(:dealing) => expect side.outputs == 0
+      some(:reading(visitor)) => expect side.outputs == visitor - 1
     }
   }
 
   // Links can only cost room.
-  expect outcome.linked.fortunes_told <= outcome.searched.fortunes_told
+  expect outcome.linked.outputs <= outcome.searched.outputs
 }
 
 test "a machine's figures are the count, the total and the longest of the pauses that are shown" (
@@ -81,15 +81,15 @@ test "the machines end the same way, whenever the watcher leaves" (
 test "a machine that runs out unwatched stops at the same visitor, and the other goes on" {
   setup = Setup { cards: 12, space_bytes: 290, visitors: 40, seed: 1 }
   (_, outcome) = scenes_of(setup, 1)
-  expect outcome.linked.ran_out is some(:reading(visitor)) and visitor > 1
-  expect outcome.searched.fortunes_told > outcome.linked.fortunes_told
+  expect outcome.linked.stop?.place is some(:reading(visitor)) and visitor > 1
+  expect outcome.searched.outputs > outcome.linked.outputs
   expect outcome == scenes_of(setup).1
 }
 
 test "with enough room both machines finish, and every pause is in some scene" {
   (scenes, outcome) =
     scenes_of(Setup { cards: 40, space_bytes: 900, visitors: 20, seed: each(0..3) })
-  expect outcome.searched.fortunes_told == 20 and outcome.linked.fortunes_told == 20
+  expect outcome.searched.outputs == 20 and outcome.linked.outputs == 20
   expect outcome.linked.machine.pauses.count > outcome.searched.machine.pauses.count > 20
 
   expect words_of(scenes).size == 1 + 20 * 6
@@ -99,7 +99,7 @@ test "with enough room both machines finish, and every pause is in some scene" {
 
 test "the old machine carries on when only the links don't fit" {
   (scenes, outcome) = scenes_of(Setup { cards: 200, space_bytes: 2400, visitors: 1, seed: 1 })
-  expect outcome.linked.ran_out == :dealing and outcome.searched.fortunes_told == 1
+  expect outcome.linked.stop?.place == :dealing and outcome.searched.outputs == 1
   expect events_of(scenes).filter(event => event is :out_of_space(_)) == [:out_of_space(:linked)]
   expect words_of(scenes).size == 1 + 6
 }
@@ -113,26 +113,24 @@ test "the session ends as soon as both machines have run out" {
 // The tests below spoil a machine, to see that each check is made and can fail.
 
 // A machine whose three cards have been named, and the teller who named them.
-fn dealt(design: Design) -> (Run, Teller) {
+fn dealt(design: Design) -> (Run<Stage>, Teller) {
   var fortune_teller = Teller(3, 1979)
-  var side = Run { machine: Machine(design, teller.variables_for(3), 200) }
-  fortune_teller.deal((statement, expected) => side.step(statement, expected, :dealing))
+  var side = Run<Stage>(design, teller.variables_for(3), 200)
+  fortune_teller.deal((statement, expected) => step(edit side, statement, expected, :dealing))
   (side, fortune_teller)
 }
-
-fn Run.spoil(edit self, variable: layout.Slot) { @machine.let(variable, [Part.of("SPOILED")]) }
 
 // Where a machine's strings are audited.
 type Ending = finishing | running_out
 
 // The message of the panic that the session ends in, if it does.
-fn panic_at(ending: Ending, side: Run, fortune_teller: Teller) -> Text? {
+fn panic_at(ending: Ending, side: Run<Stage>, fortune_teller: Teller) -> Text? {
   tasks.isolated(() => {
     var ended = copy side, twin = copy fortune_teller
     too_large = List.filled(200, u8('A'))
     match ending {
-      :finishing => ended.finish(edit twin, 0)
-      :running_out => ended.step(:let(0, [Part.of(too_large)]), twin.expected, :dealing)
+      :finishing => finish_alone(edit ended, edit twin, 0)
+      :running_out => step(edit ended, :let(0, [Part.of(too_large)]), twin.expected, :dealing)
     }
   }) catch _ {
     return (try runtime.last_stop()).message
@@ -148,14 +146,14 @@ test "a machine that's in order passes its audit" {
 
 test "a changed string is noticed in any variable, at the end or on running out" {
   var (side, fortune_teller) = dealt(each(Design.all))
-  side.spoil(each(0..5))
+  pair.spoil_string(edit side, each(0..5), "SPOILED")
   sim.allow_panics(1)
   expect panic_at(each(Ending.all), side, fortune_teller) == "a live string has changed"
 }
 
 test "so is a back-link that leads to the wrong descriptor" {
   var (side, fortune_teller) = dealt(:linked)
-  machine.misdirect_link(edit side.machine, each(1..5))
+  pair.misdirect_link(edit side, each(1..5))
   sim.allow_panics(2)
   expect panic_at(:finishing, side, fortune_teller) == "the string space is damaged"
 
@@ -166,13 +164,14 @@ test "so is a back-link that leads to the wrong descriptor" {
 test "a wrong line is noticed on either machine, before it's printed" {
   var (searched, fortune_teller) = dealt(:searched), linked = dealt(:linked).0
   match each(Design.all) {
-    :searched => searched.spoil(teller.line_variable)
-    :linked => linked.spoil(teller.line_variable)
+    :searched => pair.spoil_string(edit searched, teller.line_variable, "SPOILED")
+    :linked => pair.spoil_string(edit linked, teller.line_variable, "SPOILED")
   }
 
   sim.allow_panics(1)
   expect tasks.isolated(() => {
-    var session = Session { searched, linked }, scene = Scene { stage: :dealing, events: [] }
+    var session = Session { runs: Pair { searched, linked } }
+    var scene = Scene { stage: :dealing, events: [] }
     session.step(:print_line, fortune_teller.expected, edit scene)
   }) fails tasks.StopReport { .. }
 
@@ -181,12 +180,12 @@ test "a wrong line is noticed on either machine, before it's printed" {
 
 test "so it is when nobody is watching" {
   var (side, fortune_teller) = dealt(each(Design.all))
-  for card in 2..5 { side.spoil(card) }
+  for card in 2..5 { pair.spoil_string(edit side, card, "SPOILED") }
 
   sim.allow_panics(1)
   expect tasks.isolated(() => {
     var unwatched = copy side, twin = copy fortune_teller
-    unwatched.finish(edit twin, 1)
+    finish_alone(edit unwatched, edit twin, 1)
   }) fails tasks.StopReport { .. }
 
   expect runtime.last_stop()?.message == "a machine told the wrong fortune"

@@ -4,6 +4,7 @@
 import random
 import ./layout { Slot }
 import ./listing { Literal, Piece }
+import ./pair { Record }
 import ./space { Part }
 
 pub type Statement = let(variable: Slot, parts: [Part]) | print_line
@@ -19,7 +20,7 @@ pub type Cards = Int where 1 <= it <= max_cards
 
 pub fn variables_for(cards: Cards) -> Size { first_card_variable + cards }
 
-// What each variable should hold. It needs no collector, so the machines can be checked against it.
+// What each of her variables should hold.
 pub type Expected {
   name: Literal = Literal { start: 0, length: 0 },
   line_buffer: [u8; 2 * listing.margin_bytes] = [0; 2 * listing.margin_bytes],
@@ -34,12 +35,14 @@ fn Card.literals(self) -> [Literal; 2] { [listing.qualities[@quality], listing.t
 
 pub fn Expected.line(self) -> [u8] { @line_buffer[..@line_length] }
 
-pub fn Expected.holds(self, variable: Slot, text: [u8]) -> Bool {
-  if variable == name_variable { return text == @name.bytes() }
-  if variable == line_variable { return text == @line() }
-  card = @deck[variable - first_card_variable] else return text.is_empty()
-  [quality, thing] = card.literals()
-  text.strip_prefix(quality.bytes()) is some(rest) and rest == thing.bytes()
+pub Expected is Record {
+  fn holds(self, variable: Slot, text: [u8]) -> Bool {
+    if variable == name_variable { return text == @name.bytes() }
+    if variable == line_variable { return text == @line() }
+    card = @deck[variable - first_card_variable] else return text.is_empty()
+    [quality, thing] = card.literals()
+    text.strip_prefix(quality.bytes()) is some(rest) and rest == thing.bytes()
+  }
 }
 
 // A copy of a fixed size needs no branch on the length. The excess lands past the end of the line.
