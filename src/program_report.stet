@@ -62,24 +62,6 @@ fn hex(number: Int, digits: Size) -> Text { number.hex(digits).upper_ascii() }
 
 fn ascii(text: [u8]) -> Str { text.utf8() else panic("a program's strings are ASCII") }
 
-// The interpreter has checked each machine against its record, or it would have panicked.
 pub fn program_summary(outcome: Pair<Number>) -> Text {
-  var lines =
-    [program_stop(outcome.searched), program_stop(outcome.linked)].filter_map(line => line)
-  shared = min(outcome.searched.outputs, outcome.linked.outputs)
-  if shared > 0 {
-    lines.push("Both machines printed the same {counted(shared, "line")}.")
-  }
-
-  lines.push(checked)
-
-  columns = figures(program_column(outcome.searched), program_column(outcome.linked))
-  "{columns}\n\n{lines.join("\n")}"
-}
-
-fn program_column(run: Run<Number>) -> Column { column("Lines printed", run.outputs, run.machine) }
-
-fn program_stop(run: Run<Number>) -> Text? {
-  stop = try run.stop
-  stop_notice(stop.reason, run.machine.space.design, "in line {stop.place}")
+  "{figures(outcome, :lines)}\n\n{verdict(outcome, :lines, line => "in line {line}")}"
 }

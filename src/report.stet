@@ -58,31 +58,43 @@ pub fn freezes_mid_prophecy(scene: Scene) -> Bool {
 
 pub fn summary(outcome: Pair<Stage>) -> Text {
   [
-    figures(teller_column(outcome.searched), teller_column(outcome.linked)),
+    figures(outcome, :fortunes),
     why_it_freezes(outcome.searched.machine),
     the_cure(outcome.linked.machine),
-    verdict(outcome),
+    verdict(outcome, :fortunes, during),
   ].join("\n\n")
 }
 
-// One machine's figures, each with its label.
-type Column = List<(Text, Text)>
+fn during(stage: Stage) -> Text {
+  match stage {
+    :dealing => "while naming the cards"
+    :reading(visitor) => "during visitor {visitor.with_commas()}'s reading"
+  }
+}
 
-fn figures(searched: Column, linked: Column) -> Text {
+// The words for what a run counts.
+table Output | label: Str      | verb: Str | noun: Str {
+  fortunes   | "Fortunes told" | "told"    | "fortune"
+  lines      | "Lines printed" | "printed" | "line"
+}
+
+fn figures<Place: Plain>(outcome: Pair<Place>, output: Output) -> Text {
+  searched = column(outcome.searched, output)
+  linked = column(outcome.linked, output)
   var rows: List<List<Text>> = [["", title(:searched), title(:linked)]]
   for row, (label, figure) in searched { rows.push([label, figure, linked[row].1]) }
 
   unicode.format_table(rows, [:left, :right, :right]).trim_end()
 }
 
-fn teller_column(run: Run<Stage>) -> Column { column("Fortunes told", run.outputs, run.machine) }
-
-fn column(output_label: Str, output_count: Size, machine: Machine) -> Column {
+// One machine's figures, each with its label.
+fn column<Place: Plain>(run: Run<Place>, output: Output) -> List<(Text, Text)> {
+  machine = run.machine
   pauses = machine.pauses
   usage = machine.space.usage()
   average = if pauses.count == 0 { "-" } else { (pauses.total_cycles / pauses.count).with_commas() }
   [
-    (output_label, output_count.with_commas()),
+    (output.label, run.outputs.with_commas()),
     ("Collections", pauses.count.with_commas()),
     ("Longest pause, in cycles", pauses.longest.cycles().with_commas()),
     ("  by the clock", clock_time(pauses.longest.cycles())),
@@ -122,29 +134,18 @@ fn the_cure(linked: Machine) -> Text {
     """
 }
 
-// The session has checked each machine against the teller or a copy of her, or it would have
-// panicked.
-fn verdict(outcome: Pair<Stage>) -> Text {
-  var lines =
-    [out_of_space(outcome.searched), out_of_space(outcome.linked)].filter_map(line => line)
+// Each machine has passed its audit, or it would have panicked. `when` words the place of a stop.
+fn verdict<Place: Plain>(outcome: Pair<Place>, output: Output, when: fn(Place) -> Text) -> Text {
+  var lines = [stop_notice(outcome.searched, when), stop_notice(outcome.linked, when)].filter_map(
+    line => line
+  )
   shared = min(outcome.searched.outputs, outcome.linked.outputs)
   if shared > 0 {
-    lines.push("Both machines told the same {counted(shared, "fortune")}.")
+    lines.push("Both machines {output.verb} the same {counted(shared, output.noun)}.")
   }
 
-  lines.push(checked)
+  lines.push("Checked: every live string is intact, and every back-link leads to its owner.")
   lines.join("\n")
-}
-
-const checked = "Checked: every live string is intact, and every back-link leads to its owner."
-
-fn out_of_space(run: Run<Stage>) -> Text? {
-  when = match (try run.stop).place {
-    :dealing => "while naming the cards"
-    :reading(visitor) => "during visitor {visitor.with_commas()}'s reading"
-  }
-
-  stop_notice(:out_of_space, run.machine.space.design, when)
 }
 
 table complaint(reason: machine.Error) -> Str {
@@ -152,9 +153,10 @@ table complaint(reason: machine.Error) -> Str {
   :string_too_long => "string too long"
 }
 
-fn stop_notice(reason: machine.Error, design: Design, when: Str) -> Text {
+fn stop_notice<Place: Plain>(run: Run<Place>, when: fn(Place) -> Text) -> Text? {
+  stop = try run.stop
   """
-    ?{complaint(reason).upper_ascii()} ({title(design)}) {when}.
+    ?{complaint(stop.reason).upper_ascii()} ({title(run.machine.space.design)}) {when(stop.place)}.
     That machine stopped there, so its figures cover only part of the session.
     """
 }
