@@ -7,6 +7,7 @@ import ./machine
 import ./output
 import ./pair { Pair }
 import ./report
+import ./sample
 import ./session { Scene, Setup, Stage }
 import ./teller { Cards }
 
@@ -40,19 +41,6 @@ fn run_with_transcript(setup: Setup) -> Pair<Stage> {
   })
 }
 
-// Prints the first reading that the old machine froze in the middle of. Failing that, it prints the
-// last that it froze in at all, and failing that, the last scene.
-fn run_with_sample(setup: Setup) -> Pair<Stage> {
-  var last_frozen: Scene? = none, last_other: Scene? = none
-  outcome = session.run(setup, scene => {
-    if report.freezes_in_reading(scene) { last_frozen = scene } else { last_other = scene }
-    if report.freezes_mid_prophecy(scene) { :no_more } else { :more }
-  })
-
-  if (last_frozen else last_other) is some(scene) { print_scene(scene) }
-  outcome
-}
-
 fn run_teller(options: Options) -> u8 {
   setup = Setup {
     cards: options.cards else 2500,
@@ -68,7 +56,12 @@ fn run_teller(options: Options) -> u8 {
   }
 
   Console.print("{report.heading(setup)}\n")
-  outcome = if options.transcript { run_with_transcript(setup) } else { run_with_sample(setup) }
+  outcome = if options.transcript {
+    run_with_transcript(setup)
+  } else {
+    sample.run(setup, print_scene)
+  }
+
   Console.print(report.summary(outcome))
   exit_code(outcome)
 }

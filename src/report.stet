@@ -44,18 +44,6 @@ pub fn transcript(scene: Scene) -> Text {
 
 fn aside(design: Design, what: Str) -> Text { "      . . . {title(design)}: {what} . . ." }
 
-// Whether the old machine froze at any point of a reading.
-pub fn freezes_in_reading(scene: Scene) -> Bool {
-  scene.stage is :reading(_) and scene.events.any(event => event is :pause(:searched, _))
-}
-
-// Whether the old machine froze in a reading, after the teller had begun to speak.
-pub fn freezes_mid_prophecy(scene: Scene) -> Bool {
-  first_line = scene.events.find_where(event => event is :line(_)) else return false
-  scene.stage is :reading(_)
-    and scene.events[first_line..].any(event => event is :pause(:searched, _))
-}
-
 pub fn summary(outcome: Pair<Stage>) -> Text {
   [
     figures(outcome, :fortunes),

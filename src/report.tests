@@ -7,13 +7,6 @@ test "a pause is shown in the units that suit it" {
 
 expect counted(1, "card") == "1 card" and counted(2500, "card") == "2,500 cards"
 
-test "only the old machine's pause, once a prophecy has begun, is a freeze in the middle of it" {
-  stage = session.Stage.reading(1)
-  expect freezes_mid_prophecy(Scene { stage, events: [:line("AH"), :pause(:searched, 9)] })
-  expect not freezes_mid_prophecy(Scene { stage, events: [:pause(:searched, 9), :line("AH")] })
-  expect not freezes_mid_prophecy(Scene { stage, events: [:line("AH"), :pause(:linked, 9)] })
-}
-
 // The rest of this file is a plain model of --run, which has lists of strings in place of RAM.
 
 // A string in the model's space. It's dead if it has no owner. A filler is a lone dead byte.
