@@ -9,6 +9,7 @@ import ./pair { Pair }
 import ./report
 import ./sample
 import ./session { Scene, Setup, Stage }
+import ./source_file
 import ./teller { Cards }
 
 // Runs a fortune teller on an imaginary 1979 computer, and times its string collection pauses with
@@ -66,24 +67,10 @@ fn run_teller(options: Options) -> u8 {
   exit_code(outcome)
 }
 
-// The ticket sets no limit, but without one an endless file would use up memory and crash us. This
-// is a kilobyte for every line number.
-const max_source_bytes = 64 << 20
-
-fn read_source(path: Path) -> List<u8> {
-  // At worst, a file has a mark, and the rest is all line ends of two bytes.
-  source = io.read(path, basic.byte_order_mark.size + 2 * max_source_bytes)
-  if source.size > max_source_bytes and basic.plain_size(source) > max_source_bytes {
-    fail io.error(path, :too_large)
-  }
-
-  source
-}
-
 fn refuse(reason: Str) -> u8 { io.report(2, system.unquoted_line("{program}: {reason}")) }
 
 fn run_file(path: Path, name: Str, space_bytes: Size) -> u8 {
-  source = read_source(path) catch e { return refuse(e.unquoted()) }
+  source = source_file.read(path) catch e { return refuse(e.unquoted()) }
   parsed = basic.parse(source) catch e { return refuse("{name}:{e.place}: {e.problem.message}") }
   room = machine.max_space_bytes(parsed.variables)
   if space_bytes > room { return refuse("{name}: {report.lack_of_ram(parsed, room)}") }

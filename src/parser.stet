@@ -2,6 +2,7 @@
 part of basic
 
 import ./layout { max_string_bytes }
+import ./source_file { Lines }
 
 pub table Problem  | message: Str {
   no_number        | "expected a number from 0 to 65535"
@@ -43,7 +44,7 @@ pub fn parse(source: [u8]) -> Program {
     last Lines.next returned none and Parser.add_line never failed
   }
 
-  var parser = Parser {}, lines = Lines { rest: without_mark(source) }
+  var parser = Parser {}, lines = Lines(source)
   while lines.next() is some(text) {
     decreases lines.rest.size
 
@@ -57,39 +58,6 @@ pub fn parse(source: [u8]) -> Program {
   }
 
   take parser.program
-}
-
-// Some editors begin a file with these bytes, which are EF BB BF.
-pub const byte_order_mark = "\u{feff}"
-
-fn without_mark(source: [u8]) -> [u8] { source.strip_prefix(byte_order_mark) else source }
-
-// A file's size with no mark and one byte for each line end, which is the same however it's saved.
-pub fn plain_size(source: [u8]) -> Size { without_mark(source).replace("\r\n", "\n").size }
-
-// A file's lines that aren't blank. Each ends at LF, CR LF or CR. `place` is that of the latest.
-type Lines { rest: [u8], place: Size = 0 }
-  claim @place + @rest.size <= 1 << 56
-
-const blanks = ascii_set(" \t")
-const line_ends = ascii_set("\r\n")
-
-fn Lines.next(edit self) -> [u8]? {
-  claim result is none or @rest.size < old @rest.size
-
-  // Neither a REM nor text in quotes can reach past a line end, and hide what follows it.
-  claim if result is some(line) {
-    every byte in line { byte != '\r' and byte != '\n' }
-  }
-
-  while not @rest.is_empty() {
-    (text, after) = @rest.cut_in(line_ends)
-    @rest = @rest[text.size..].strip_prefix("\r\n") else after else []
-    @place += 1
-    if text.skip(0, blanks) < text.size { return text }
-  }
-
-  none
 }
 
 // The program's lines are those of the innermost open loop, if there is one.
