@@ -88,7 +88,8 @@ fn Interpreter.part_for(self, operand: Operand) -> Part {
   }
 }
 
-fn Interpreter.let(edit self, variable: Slot, parts: [Part], line: Number, show: fn(Event)) {
+// This and `print` are inline, since a tight loop would notice the calls.
+inline fn Interpreter.let(edit self, variable: Slot, parts: [Part], line: Number, show: fn(Event)) {
   proof space.designs_join_alike(@runs.searched.machine.space, @runs.linked.machine.space, parts)
   let_on(edit @runs.searched, variable, parts, line, @expected, show)
   let_on(edit @runs.linked, variable, parts, line, @expected, show)
@@ -105,7 +106,7 @@ fn Interpreter.cut(edit self, variable: Slot, keep: Size) {
   @expected.texts[variable].truncate(keep)
 }
 
-fn Interpreter.print(edit self, part: Part, show: fn(Event)) {
+inline fn Interpreter.print(edit self, part: Part, show: fn(Event)) {
   text = @expected.text_of(part)
   print_on(edit @runs.searched, part, text)
   print_on(edit @runs.linked, part, text)
