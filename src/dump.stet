@@ -68,9 +68,9 @@ fn Space.rows_by_sweeping(self) -> List<Row> {
     decreases end
 
     proof trailer_describes_row(self, end)
-    row = match Trailer.of_word(@ram.load_le16(end - trailer_bytes)) {
+    row = match Trailer.read(@ram, @descriptors, end) {
       :dead(length) => @row(end - trailer_bytes - length, end, :dead)
-      :live(owner) if is_filler(@ram, @descriptors, owner, end) => @row(end - 1, end, :filler)
+      :filler => @row(end - 1, end, :filler)
       :live(owner) => {
         slot = owner / descriptor_bytes
         @row(@address(slot), end, :live(slot))

@@ -11,7 +11,8 @@
 //   H E R O N  low  high   a live string, and the address of the descriptor that owns it
 //   H E R O N   5   $FF    a dead string, its length, and the dead marker
 //
-// A CUT of one byte leaves no room for a dead string's trailer, so that byte becomes a filler:
+// A CUT of one byte leaves no room for a dead string's trailer, so that byte becomes a filler,
+// which is a trailer of one byte that has no string:
 //
 //   H E R O  low  high  $FE
 
@@ -19,7 +20,7 @@ pub const max_ram_bytes = 0xff00
 pub const descriptor_bytes = 3
 pub const max_descriptors = max_ram_bytes / descriptor_bytes
 pub const max_string_bytes = 255
-const dead_marker = 0xff
+pub const dead_marker = 0xff
 
 // Any other byte can end a back-link. This one does so least often: only in the last page of RAM.
 pub const filler = 0xfe
@@ -34,27 +35,6 @@ pub type Slot = Int where 0 <= it < max_descriptors
 
 // An address in RAM. A back-link holds its descriptor's.
 pub type Address = Int where 0 <= it < max_ram_bytes
-
-pub type Trailer = live(owner: Address) | dead(length: u8)
-
-// Returns the trailer as the 16-bit word that's stored in RAM.
-pub fn Trailer.word(self) -> u16 {
-  match self {
-    :live(owner) => u16(owner)
-    :dead(length) => u16(dead_marker * 256 + Int(length))
-  }
-}
-
-pub fn Trailer.of_word(word: u16) -> Trailer {
-  if word / 256 == dead_marker { :dead(u8(word % 256)) } else { :live(Int(word)) }
-}
-
-// A trailer reads back as it was written, so no back-link can be mistaken for a dead marker.
-claim every trailer: Trailer { Trailer.of_word(trailer.word()) == trailer }
-
-expect Trailer.live(0x333).word() == 0x0333
-expect Trailer.dead(5).word().le_bytes() == [5, 0xff]
-expect Trailer.of_word(0xfefd) == :live((max_descriptors - 1) * descriptor_bytes)
 
 pub fn fits_in_ram(descriptors: Size, space_bytes: Size) -> Bool {
   descriptors * descriptor_bytes + space_bytes <= max_ram_bytes

@@ -146,3 +146,21 @@ spec fn is_marked_dead(design: Design, ram: [u8], span: Span) -> Bool {
 spec fn holds_filler(ram: [u8], span: Span) -> Bool {
   span.end == span.start + 1 and byte_at(ram, span.end - 1) == 0xfe
 }
+
+// The bytes below `end` are this trailer's.
+spec fn Trailer.is_at(self, ram: [u8], end: Int) -> Bool {
+  match self {
+    :live(owner) => word_in(ram, end - 2) == owner
+    :dead(length) => byte_at(ram, end - 2) == length and byte_at(ram, end - 1) == 0xff
+    :filler => byte_at(ram, end - 1) == 0xfe
+  }
+}
+
+// The byte below `end` is $FE, and isn't part of a link to a descriptor whose string ends there.
+spec fn reads_as_filler(ram: [u8], descriptors: Int, end: Int) -> Bool {
+  word = word_in(ram, end - 2)
+  slot = word / 3
+  is_link =
+    word % 3 == 0 and slot < descriptors and address_in(ram, slot) + length_in(ram, slot) + 2 == end
+  byte_at(ram, end - 1) == 0xfe and not is_link
+}

@@ -91,7 +91,10 @@ inline fn build_short(
     added = try write_part(edit ram, part, end, descriptors, was)
     if not 0 < added <= short_bytes - length { return none }
     if length > 0 { copy_short(edit ram, address + length, end - added) }
-    if trailer > 0 { ram.store_le16(end, Trailer.dead(u8(length + added)).word()) }
+    if trailer > 0 {
+      Trailer.dead(u8(length + added)).write(edit ram, end + trailer_bytes)
+    }
+
     spec abandoned = with_span(abandoned, address, footprint(was.design, length))
     length += added
     copied += length

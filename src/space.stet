@@ -1,10 +1,10 @@
 // The descriptors and strings in one machine's RAM. layout.stet has the map.
-part audit, costs, dump, rules, search, short_let, sweep
+part audit, costs, dump, rules, search, short_let, sweep, trailer
 part proofs/changes, proofs/dump, proofs/packing, proofs/search, proofs/short_let, proofs/tally
 
 import ./cycles { Step, Work }
 import ./layout {
-  Address, Design, Slot, Trailer, descriptor_bytes, max_ram_bytes, max_string_bytes,
+  Address, Design, Slot, dead_marker, descriptor_bytes, max_ram_bytes, max_string_bytes,
 }
 
 pub type Space {
@@ -227,12 +227,8 @@ pub fn Space.cut(edit self, slot: Slot, keep: Size, edit work: Work) {
 // will fit.
 inline fn Space.mark_as_garbage(edit self, end: Size, size: Size, edit work: Work) {
   if @design is :searched { return }
-  if size == 1 {
-    @ram[end - 1] = layout.filler
-  } else {
-    @ram.store_le16(end - trailer_bytes, Trailer.dead(u8(size - trailer_bytes)).word())
-  }
-
+  trailer: Trailer = if size == 1 { :filler } else { :dead(u8(size - trailer_bytes)) }
+  trailer.write(edit @ram, end)
   work.add(:write_trailer)
 }
 
@@ -304,7 +300,7 @@ inline fn Space.bind(edit self, slot: Slot, address: Size, length: Size, edit wo
 
 inline fn Space.write_trailer(edit self, slot: Slot, trailer: Trailer, edit work: Work) {
   if @design is :searched { return }
-  @ram.store_le16(@address(slot) + @length(slot), trailer.word())
+  trailer.write(edit @ram, @address(slot) + @length(slot) + trailer_bytes)
   work.add(:write_trailer)
 }
 

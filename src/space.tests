@@ -23,6 +23,26 @@ test "the new design follows a string with its back-link, and then with a dead m
   expect space.ram == concat([[0, 0, 0], [4, 6, 0], "OWLS", [3, 0], "OWL", [3, 0xff]])
 }
 
+test "each kind of trailer has the bytes that the map shows, and is read back" {
+  (trailer, bytes) = each<(Trailer, [u8; 2])>(
+    (:live(0x333), [0x33, 0x03]),
+    (:dead(5), [5, 0xff]),
+    (:filler, [0, 0xfe]),
+  )
+
+  var ram = List.filled(1000, u8(0))
+  trailer.write(edit ram, 1000)
+  expect ram[998..] == bytes and Trailer.read(ram, 300, 1000) == trailer
+}
+
+test "the last descriptor's back-link isn't read as a dead marker" {
+  var ram = List.filled(layout.max_ram_bytes, u8(0))
+  ram[0xfefd..].copy_from([1, 9, 0])
+  ram[10..12].copy_from([0xfd, 0xfe])
+  expect Trailer.read(ram, layout.max_descriptors, 12)
+    == :live((layout.max_descriptors - 1) * descriptor_bytes)
+}
+
 test "handing a string over relinks it, and kills the one that it replaces" {
   var space = Space(:linked, 2, 10), work = Work()
   space.append(0, "OWL")
@@ -360,14 +380,14 @@ fn Space.plain_collect(edit self) -> Work {
     :linked => while end > lowest {
       end -= 2
       work.add(:read_trailer)
-      match Trailer.of_word(@ram.load_le16(end)) {
-        :dead(length) => end -= length
-        :live(owner) if owner % 3 != 0 or owner >= @descriptors * 3 => end += 1
-        :live(owner) if @address(owner / 3) + @length(owner / 3) != end => {
+      match Int(@ram.load_le16(end)) {
+        0xff00..=0xffff => end -= @ram[end]
+        owner if owner % 3 != 0 or owner >= @descriptors * 3 => end += 1
+        owner if @address(owner / 3) + @length(owner / 3) != end => {
           work.add(:read_descriptor)
           end += 1
         }
-        :live(owner) => {
+        owner => {
           work.add(:read_descriptor)
           end -= @length(owner / 3)
           @plain_pack(owner / 3, edit work)

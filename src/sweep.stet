@@ -1,24 +1,7 @@
-// The new collector. The two bytes below any string, or below the top of RAM, are the trailer of
-// the next string down. That gives its length and its owner, so one sweep finds them all.
+// The new collector. Everything in the string space ends in a trailer: a live string's back-link, a
+// dead string's length and marker, or a filler, which is a lone byte. Each leads to where the next
+// one down ends, so one sweep from the top of RAM finds them all.
 part of space
-
-const trailer_bytes = Design.linked.trailer_bytes
-
-// The two bytes below `end` read as a back-link to `owner`. Is the last of them really a filler? A
-// true back-link leads to a descriptor whose string ends there, and no string ends at a filler.
-inline fn is_filler(ram: [u8], descriptors: Size, owner: Address, end: Size) -> Bool {
-  proved require 2 <= end <= ram.size and 3 * descriptors <= ram.size
-  proved require owner == word_in(ram, end - 2)
-  claim result == reads_as_filler(ram, descriptors, end)
-
-  if owner / 256 != layout.filler { return false }
-  not is_descriptor(owner, descriptors)
-    or Int(ram.load_le16(owner + 1)) + ram[owner] + trailer_bytes != end
-}
-
-fn is_descriptor(at: Address, descriptors: Size) -> Bool {
-  at % descriptor_bytes == 0 and at / descriptor_bytes < descriptors
-}
 
 fn Space.collect_by_sweeping(edit self, edit work: Work) {
   proved require @is_laid_out() and @design is :linked
@@ -32,13 +15,13 @@ fn Space.collect_by_sweeping(edit self, edit work: Work) {
   var unswept_end: Size = @ram.size
   @bottom = @ram.size
   while unswept_end > lowest {
-    // All that has been swept is packed, and the two bytes below it are a trailer.
+    // All that has been swept is packed, and a live string, a dead one or a filler ends below it.
     invariant is_packed(was, @ram, unswept_end, @bottom) and was.is_edge(unswept_end)
     invariant has_swept(was, unswept_end, old work, work)
     decreases unswept_end
 
     proof trailer_is_right(was, @ram, unswept_end, unswept_end, @bottom - unswept_end)
-    match Trailer.of_word(@ram.load_le16(unswept_end - trailer_bytes)) {
+    match Trailer.read(@ram, @descriptors, unswept_end) {
       :dead(length) => {
         work.add(:read_trailer)
         proof gap_is_passed(was, @ram, unswept_end - trailer_bytes - length, unswept_end, @bottom)
@@ -50,9 +33,12 @@ fn Space.collect_by_sweeping(edit self, edit work: Work) {
 
         unswept_end -= trailer_bytes + length
       }
-      :live(owner) if is_filler(@ram, @descriptors, owner, unswept_end) => {
+      :filler => {
         work.add(:read_trailer)
-        if is_descriptor(owner, @descriptors) { work.add(:read_descriptor) }
+
+        // If it looked like a back-link, it took a descriptor to tell that it isn't one.
+        word = @ram.load_le16(unswept_end - trailer_bytes)
+        if is_descriptor(word, @descriptors) { work.add(:read_descriptor) }
         proof gap_is_not_tallied(was, unswept_end - 1, unswept_end)
         proof dead_string_is_tallied(was, Span { start: unswept_end - 1, end: unswept_end })
         unswept_end -= 1
@@ -96,8 +82,7 @@ fn follow_links(
 
     proof trailer_is_right(was, ram, start, end, distance)
     ram.prefetch(start - 256)  // Processors fetch ahead less well going down than going up.
-    :live(owner) = Trailer.of_word(ram.load_le16(start - trailer_bytes)) else break
-    if is_filler(ram, descriptors, owner, start) { break }
+    :live(owner) = Trailer.read(ram, descriptors, start) else break
     proof descriptor_is_unmended(was, ram, start, end, distance, owner / 3)
     address = Int(ram.load_le16(owner + 1))
     if address + ram[owner] + trailer_bytes != start {

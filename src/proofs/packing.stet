@@ -207,15 +207,6 @@ proof fn stretch_is_packed(
   prove is_mended(was, ram, start)
 }
 
-// The byte below `end` is $FE, and isn't part of a link to a descriptor whose string ends there.
-spec fn reads_as_filler(ram: [u8], descriptors: Int, end: Int) -> Bool {
-  word = word_in(ram, end - 2)
-  slot = word / 3
-  is_link =
-    word % 3 == 0 and slot < descriptors and address_in(ram, slot) + length_in(ram, slot) + 2 == end
-  byte_at(ram, end - 1) == 0xfe and not is_link
-}
-
 // A mended descriptor points above what's left to sweep, so it can't make a filler pass for a link.
 proof fn only_owner_ends_at(was: Space, ram: [u8], at: Int, end: Int, distance: Int, slot: Int) {
   require was.is_laid_out(), was.design is :linked, is_ready(was, ram, at, end, distance)
