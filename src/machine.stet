@@ -1,4 +1,6 @@
 // One Sibyl-79: its string variables, its LET statement, and a record of where its time went.
+part let_rules
+
 import ./cycles { Work }
 import ./layout { Design, Slot, max_string_bytes }
 import ./space { Part, Space, footprint, trailers_for }
@@ -49,46 +51,11 @@ pub fn Machine.let(edit self, variable: Slot, parts: [Part]) {
   spec was = old @space
   require variable < @variables()
 
-  // However many collections it takes, the variable gets the joined parts, and no other changes.
-  claim if succeeds {
-    @space.string(variable) == was.joined(parts) and @space.changes_only(was, variable)
-  }
-
-  // A LET that fails changes no string, and only fails if it has to.
-  claim if fails { @space.changes_nothing(was) }
-  claim if fails :string_too_long { was.joined(parts).size > 255 }
-  claim if fails :out_of_space {
-    any done in 0..parts.size { lacks_room(was, parts, done) }
-  }
-
-  // It costs the same by either path, and collects just when the joins don't fit in the free space.
-  claim if succeeds {
-    room = was.room_for(parts, parts.size)
-    was.is_cost_of_let(variable, parts, old @other_work, @other_work)
-      and if room <= was.free_bytes() {
-        @pauses == Pauses { ..old @pauses, latest: [] }
-          and @space.free_bytes() == was.free_bytes() - room
-      } else {
-        @pauses.count > old @pauses.count
-      }
-  }
-
-  // It counts one collection for each join that doesn't fit, and no work beyond where it runs out.
-  claim if succeeds {
-    @pauses.latest.size == was.after_joins(parts, parts.size).collections
-  }
-
-  claim if fails :out_of_space {
-    any done in 0..parts.size {
-      lacks_room(was, parts, done)
-        and @pauses.latest.size == was.after_joins(parts, done + 1).collections
-        and was.is_cost_of_running_out(parts, done, old @other_work, @other_work)
-    }
-  }
-
-  // The pauses that it lists are just those that it adds to the figures.
-  claim @pauses.count == old @pauses.count + @pauses.latest.size
-  claim @pauses.total_cycles == old @pauses.total_cycles + @pauses.latest.sum()
+  // By either path, a LET keeps the rules in let_rules.stet.
+  claim if succeeds { @has_carried_out(old self, variable, parts) }
+  claim if fails :string_too_long { @has_found_too_long(old self, parts) }
+  claim if fails :out_of_space { @has_run_out(old self, parts) }
+  claim @pauses.lists_those_since(old @pauses)
 
   proof space.joins_that_fit_never_collect(was, parts, parts.size)
   @pauses.latest.clear()
@@ -102,15 +69,6 @@ pub fn Machine.let(edit self, variable: Slot, parts: [Part]) {
   }
 }
 
-// With no garbage at all, the variables and the string so far leave no room for the next join.
-pub spec fn lacks_room(was: Space, parts: [Part], done: Int) -> Bool {
-  require 0 <= done < parts.size
-
-  so_far = footprint(was.design, was.joined(parts[..done]).size)
-  next = footprint(was.design, was.joined(parts[..done + 1]).size)
-  was.live_bytes() + so_far + next > was.capacity()
-}
-
 fn Machine.let_join_by_join(edit self, variable: Slot, parts: [Part]) {
   spec was = old @space
   require parts.all(part => part is not :string(slot) or slot < @variables())
@@ -121,32 +79,10 @@ fn Machine.let_join_by_join(edit self, variable: Slot, parts: [Part]) {
   // Only a count of steps, cycles or pauses could overflow.
   claim never panics except [Work.add, Work.cycles, prelude.Slice.sum, Pauses.record]
 
-  // These are `let`'s claims, for this path.
-  claim if succeeds {
-    room = was.room_for(parts, parts.size)
-    @space.string(variable) == was.joined(parts)
-      and @space.changes_only(was, variable)
-      and was.is_cost_of_let(variable, parts, old @other_work, @other_work)
-      and @pauses.latest.size == was.after_joins(parts, parts.size).collections
-      and if room <= was.free_bytes() {
-        @pauses == old @pauses and @space.free_bytes() == was.free_bytes() - room
-      } else {
-        @pauses.count > old @pauses.count
-      }
-  }
-
-  claim if fails { @space.changes_nothing(was) }
-  claim if fails :string_too_long { was.joined(parts).size > 255 }
-  claim if fails :out_of_space {
-    any done in 0..parts.size {
-      lacks_room(was, parts, done)
-        and @pauses.latest.size == was.after_joins(parts, done + 1).collections
-        and was.is_cost_of_running_out(parts, done, old @other_work, @other_work)
-    }
-  }
-
-  claim @pauses.count == old @pauses.count + @pauses.latest.size
-  claim @pauses.total_cycles == old @pauses.total_cycles + @pauses.latest.sum()
+  claim if succeeds { @has_carried_out(old self, variable, parts) }
+  claim if fails :string_too_long { @has_found_too_long(old self, parts) }
+  claim if fails :out_of_space { @has_run_out(old self, parts) }
+  claim @pauses.lists_those_since(old @pauses)
 
   proof space.string_has_its_length(was, variable)
   scratch: Slot = @variables()
@@ -172,8 +108,7 @@ fn Machine.let_join_by_join(edit self, variable: Slot, parts: [Part]) {
 
     invariant @pauses.latest.size == was.after_joins(parts, done).collections
     invariant @space.free_bytes() == was.after_joins(parts, done).free_bytes
-    invariant @pauses.count == old @pauses.count + @pauses.latest.size
-    invariant @pauses.total_cycles == old @pauses.total_cycles + @pauses.latest.sum()
+    invariant @pauses.lists_those_since(old @pauses)
 
     proof space.one_more_part(was, parts, done)
     proof space.live_bytes_differ_at(was, @space, scratch)
