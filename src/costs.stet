@@ -31,7 +31,7 @@ pub spec fn Space.is_cost_of_let(
 ) -> Bool {
   made = @made_by(parts, parts.size)
   trailers = if @design is :linked { 2 * made.size + min(@string(variable).size, 1) } else { 0 }
-  after.has_added(before, joins: parts.size, bytes: made.sum(), trailers: trailers)
+  after.has_added(before, operations: parts.size, bytes: made.sum(), trailers: trailers)
 }
 
 // What a LET costs if it runs out after `done` joins. The next one is started, and each string that
@@ -47,15 +47,15 @@ pub spec fn Space.is_cost_of_running_out(
 
   made = @made_by(parts, done)
   trailers = if @design is :linked { 2 * made.size } else { 0 }
-  after.has_added(before, joins: done + 1, bytes: made.sum(), trailers: trailers)
+  after.has_added(before, operations: done + 1, bytes: made.sum(), trailers: trailers)
 }
 
-// What a CUT costs. It starts as a join does. If it cuts anything, that's marked as dead, and
-// whatever is kept is linked.
+// What a CUT costs. It's one operation, as a join is. If it cuts anything, that's marked as dead,
+// and whatever is kept is linked.
 pub spec fn Space.is_cost_of_cut(self, slot: Int, keep: Int, before: Work, after: Work) -> Bool {
   lost = @string(slot).size - keep
   trailers = if lost > 0 { trailers_for(@design, lost) + trailers_for(@design, keep) } else { 0 }
-  after.has_added(before, joins: 1, bytes: 0, trailers: trailers)
+  after.has_added(before, operations: 1, bytes: 0, trailers: trailers)
 }
 
 // The free space that the joins of the first `count` parts use up.
@@ -104,7 +104,7 @@ pub spec fn Space.steps_to_collect(self, was: Space, step: Step) -> Int {
     :read_trailer => if is_linked { live + was.garbage.size } else { 0 }
     :move_string => slots.count(slot => @bytes_moved(was, slot) > 0)
     :copy_byte => slots.sum(slot => @bytes_moved(was, slot))
-    :start_join | :write_trailer => 0
+    :start_operation | :write_trailer => 0
   }
 }
 

@@ -4,10 +4,10 @@
 // The processor runs at 1 MHz.
 pub const per_second = 1_000_000
 
-// The prices are made up, but are close to what a 6502 would take. Starting a CUT counts as
-// starting a join, since the price is the same, and one more count in Work would slow each LET.
+// The prices are made up, but are close to what a 6502 would take. An operation is one join or one
+// CUT. They share a step since the price is the same, and one more count would slow each LET.
 pub table Step     | cycles: Int {
-  start_join       | 250
+  start_operation  | 250
   copy_byte        | 16
   write_trailer    | 24
   start_collection | 120
@@ -26,11 +26,11 @@ pub fn Work.add(edit self, step: Step, times: Size = 1) { @counts[Int(step)] += 
 
 pub fn Work.count(self, step: Step) -> Size { @counts[Int(step)] }
 
-// Since `was`, only these steps of a LET have been counted, and this many of each.
-pub spec fn Work.has_added(self, was: Work, joins: Int, bytes: Int, trailers: Int) -> Bool {
+// Since `was`, only these steps of a LET or a CUT have been counted, and this many of each.
+pub spec fn Work.has_added(self, was: Work, operations: Int, bytes: Int, trailers: Int) -> Bool {
   every step in Step.all {
     @count(step) - was.count(step) == match step {
-      :start_join => joins
+      :start_operation => operations
       :copy_byte => bytes
       :write_trailer => trailers
       else => 0
@@ -43,7 +43,7 @@ pub fn Work.cycles(self) -> Int { Step.all.sum(step => @count(step) * step.cycle
 test "work costs the sum of its steps" {
   var work = Work()
   expect work.cycles() == 0
-  work.add(:start_join)
+  work.add(:start_operation)
   work.add(:copy_byte, 10)
   work.add(:copy_byte, 5)
   expect work.count(:copy_byte) == 15 and work.cycles() == 250 + 15 * 16

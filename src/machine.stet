@@ -3,7 +3,7 @@ part let_rules
 
 import ./cycles { Work }
 import ./layout { Design, Slot, max_string_bytes }
-import ./space { Part, Space, footprint, trailers_for }
+import ./space { Part, Space, footprint, string_has_its_length, trailers_for }
 
 pub type Error = out_of_space | string_too_long
 
@@ -84,14 +84,14 @@ fn Machine.let_join_by_join(edit self, variable: Slot, parts: [Part]) {
   claim if fails :out_of_space { @has_run_out(old self, parts) }
   claim @pauses.lists_those_since(old @pauses)
 
-  proof space.string_has_its_length(was, variable)
+  proof string_has_its_length(was, variable)
   scratch: Slot = @variables()
   for done, part in parts {
     invariant @space.is_laid_out() and @space.changes_only(was, scratch)
     invariant @space.string(scratch) == was.joined(parts[..done])
     invariant @other_work.has_added(
       old @other_work,
-      joins: done,
+      operations: done,
       bytes: was.made_by(parts, done).sum(),
       trailers: if was.design is :linked {
         max(2 * was.made_by(parts, done).size - 1, 0)
@@ -128,40 +128,52 @@ fn Machine.let_join_by_join(edit self, variable: Slot, parts: [Part]) {
 }
 
 // It takes the machine's fields, since a Machine never has a half-joined string.
-fn join_making_room(edit ram: Space, slot: Slot, part: Part, edit pauses: Pauses, edit work: Work) {
-  spec joined = (old ram).string(slot) + (old ram).meaning(part)
-  proved require ram.is_laid_out() and slot < ram.descriptors
-  claim ram.is_laid_out()
+fn join_making_room(
+  edit space: Space,
+  slot: Slot,
+  part: Part,
+  edit pauses: Pauses,
+  edit work: Work,
+) {
+  spec joined = (old space).string(slot) + (old space).meaning(part)
+  proved require space.is_laid_out() and slot < space.descriptors
+  claim space.is_laid_out()
   claim if succeeds {
-    ram.string(slot) == joined and ram.changes_only(old ram, slot)
+    space.string(slot) == joined and space.changes_only(old space, slot)
   }
 
-  claim if fails { ram.changes_nothing(old ram) }
+  claim if fails { space.changes_nothing(old space) }
   claim if fails :string_too_long { joined.size > 255 }
   claim if fails :out_of_space {
-    (old ram).live_bytes() + footprint(ram.design, joined.size) > ram.capacity()
+    (old space).live_bytes() + footprint(space.design, joined.size) > space.capacity()
   }
 
-  spec made = if (old ram).meaning(part).is_empty() { 0 } else { joined.size }
+  spec made = if (old space).meaning(part).is_empty() { 0 } else { joined.size }
   claim if succeeds {
-    replaced = if made > 0 { (old ram).string(slot).size } else { 0 }
+    replaced = if made > 0 { (old space).string(slot).size } else { 0 }
     work.has_added(
       old work,
-      joins: 1,
+      operations: 1,
       bytes: made,
-      trailers: trailers_for(ram.design, replaced) + trailers_for(ram.design, made),
+      trailers: trailers_for(space.design, replaced) + trailers_for(space.design, made),
     )
   }
 
-  claim if fails { work.has_added(old work, joins: 1, bytes: 0, trailers: 0) }
+  claim if fails {
+    work.has_added(old work, operations: 1, bytes: 0, trailers: 0)
+  }
 
-  spec needed = footprint((old ram).design, made)
-  spec collects = made <= 255 and needed > (old ram).free_bytes()
+  spec needed = footprint((old space).design, made)
+  spec collects = made <= 255 and needed > (old space).free_bytes()
   claim if fails :out_of_space { collects }
   claim if succeeds {
     made <= 255
-      and ram.free_bytes() + needed
-        == if collects { ram.capacity() - (old ram).live_bytes() } else { (old ram).free_bytes() }
+      and space.free_bytes() + needed
+        == if collects {
+          space.capacity() - (old space).live_bytes()
+        } else {
+          (old space).free_bytes()
+        }
   }
 
   claim if collects {
@@ -173,15 +185,15 @@ fn join_making_room(edit ram: Space, slot: Slot, part: Part, edit pauses: Pauses
     pauses == old pauses
   }
 
-  proof space.string_has_its_length(ram, slot)
-  work.add(:start_join)
-  if ram.bytes_of(part).is_empty() { return }
+  proof string_has_its_length(space, slot)
+  work.add(:start_operation)
+  if space.bytes_of(part).is_empty() { return }
 
-  length = ram.joined_length(slot, part)
+  length = space.joined_length(slot, part)
   if length > max_string_bytes { fail Error.string_too_long }
-  if not ram.has_room(length) { pauses.record(ram.collect()) }
-  if not ram.has_room(length) { fail Error.out_of_space }
-  ram.join(slot, part, edit work)
+  if not space.has_room(length) { pauses.record(space.collect()) }
+  if not space.has_room(length) { fail Error.out_of_space }
+  space.join(slot, part, edit work)
 }
 
 // Runs CUT variable$, keep. It needs no room, so it can't fail and never collects.

@@ -1,5 +1,9 @@
 // Keeps what's been printed from waiting in the buffer of a file or a pipe, where Ctrl-C would lose
 // it. Flushing after each line would make heavy printing slow, so a thread does it by the clock.
+//
+// This relies on one thread's flush writing out what another has printed. Stet's runtime does that,
+// but we haven't found it promised in the docs. Only test/interrupt.sh would notice if it stopped,
+// since output.tests has no real buffer.
 import cores
 import tasks
 

@@ -32,7 +32,7 @@ pub simd fn Space.try_short_let(edit self, variable: Slot, parts: [Part], edit w
 
   // The long way links each new string, and marks it as dead when the next one replaces it.
   if @design is :linked { work.add(:write_trailer, 2 * parts.size - 1) }
-  work.add(:start_join, parts.size)
+  work.add(:start_operation, parts.size)
   work.add(:copy_byte, copied)
   @adopt(variable, address, length, abandoned, edit work)
   true

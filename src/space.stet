@@ -99,7 +99,7 @@ pub fn Space.join(edit self, slot: Slot, part: Part, edit work: Work) {
   claim @free_bytes() == (old self).free_bytes() - footprint(@design, @string(slot).size)
   claim work.has_added(
     old work,
-    joins: 0,
+    operations: 0,
     bytes: @string(slot).size,
     trailers: trailers_for(@design, (old self).string(slot).size) + trailers_for(@design, 1),
   )
@@ -141,7 +141,7 @@ inline fn Space.adopt(
   claim @string(slot) == bytes_in(old @ram, address, address + length)
   claim work.has_added(
     old work,
-    joins: 0,
+    operations: 0,
     bytes: 0,
     trailers: trailers_for(@design, (old self).string(slot).size) + trailers_for(@design, length),
   )
@@ -167,7 +167,7 @@ pub fn Space.hand_over(edit self, from: Slot, to: Slot, edit work: Work) {
 
   claim work.has_added(
     old work,
-    joins: 0,
+    operations: 0,
     bytes: 0,
     trailers: trailers_for(@design, (old self).string(to).size)
       + trailers_for(@design, @string(to).size),
@@ -190,7 +190,7 @@ pub fn Space.release(edit self, slot: Slot, edit work: Work) {
   claim @bottom == old @bottom and is_same_between(@ram, old @ram, 3 * @descriptors, @bottom)
   claim work.has_added(
     old work,
-    joins: 0,
+    operations: 0,
     bytes: 0,
     trailers: trailers_for(@design, (old self).string(slot).size),
   )
@@ -211,7 +211,7 @@ pub fn Space.cut(edit self, slot: Slot, keep: Size, edit work: Work) {
   claim (old self).is_cost_of_cut(slot, keep, old work, work)
 
   proof slot_is_placed(self, slot)
-  work.add(:start_join)
+  work.add(:start_operation)
   if @length(slot) <= keep { return }
   if keep == 0 { return @release(slot, edit work) }
 

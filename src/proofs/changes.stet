@@ -141,6 +141,11 @@ pub proof fn string_has_its_length(space: Space, slot: Int) {
   claim space.string(slot).size == length_in(space.ram, slot) and space.free_bytes() >= 0
 }
 
+pub proof fn one_more_part(space: Space, parts: [Part], done: Int) {
+  require 0 <= done < parts.size
+  claim space.joined(parts[..done + 1]) == space.joined(parts[..done]) + space.meaning(parts[done])
+}
+
 pub proof fn live_bytes_differ_at(was: Space, now: Space, slot: Int) {
   require now.changes_only(was, slot), 0 <= slot < was.descriptors
   claim now.live_bytes() - footprint(was.design, now.string(slot).size)

@@ -26,8 +26,3 @@ spec fn is_built(
 spec fn with_span(spans: [Span], start: Int, size: Int) -> [Span] {
   if size == 0 { spans } else { spans + [Span { start, end: start + size }] }
 }
-
-pub proof fn one_more_part(space: Space, parts: [Part], done: Int) {
-  require 0 <= done < parts.size
-  claim space.joined(parts[..done + 1]) == space.joined(parts[..done]) + space.meaning(parts[done])
-}

@@ -48,7 +48,7 @@ spec fn is_tallied(was: Space, start: Int, end: Int, distance: Int, strings: Int
 spec fn has_moved(was: Space, from: Int, before: Work, work: Work) -> Bool {
   work.count(:move_string) == before.count(:move_string) + was.tally(:moves, from)
     and work.count(:copy_byte) == before.count(:copy_byte) + was.tally(:moved_bytes, from)
-    and every step in [Step.start_join, :write_trailer, :start_collection] {
+    and every step in [Step.start_operation, :write_trailer, :start_collection] {
       work.count(step) == before.count(step)
     }
 }
