@@ -260,7 +260,7 @@ test "the first line that's wrong is named, or else the first FOR that's left op
 }
 
 // Drawn files seldom get far without a mistake.
-test "so it is in every file of four loop lines" {
+test "the right line is named in every file of four loop lines" {
   lines: List<Draft> = [
     :open(:first),
     :open(:second),

@@ -140,7 +140,7 @@ fn panic_in(source: Str, interpreter: Interpreter) -> Text? {
 
 const too_long = "1 A$=\"{"X".repeat(255)}\"+\"X\""
 
-test "a changed string is noticed on either machine, at the end or on stopping" {
+test "the interpreter notices a changed string on either machine, at the end or on stopping" {
   source = each("", too_long)
   expect panic_in(source, holding_owls()) is none
 
@@ -148,12 +148,12 @@ test "a changed string is noticed on either machine, at the end or on stopping" 
   expect panic_in(source, spoiled(each(Design.all), each(0..2))) == "a live string has changed"
 }
 
-test "so is a wrong line, before it's printed" {
+test "the interpreter notices a wrong line on either machine, before it's printed" {
   sim.allow_panics(1)
   expect panic_in("1 PRINT A$", spoiled(each(Design.all), 0)) == "a machine printed the wrong line"
 }
 
-test "so is a back-link that leads to the wrong descriptor" {
+test "the interpreter notices a back-link that leads to the wrong descriptor" {
   var interpreter = holding_owls()
   pair.misdirect_link(edit interpreter.runs.linked, 0)
   sim.allow_panics(1)

@@ -169,7 +169,7 @@ test "a short LET does what its joins would, and costs the same" (
   check_short_lets(design, room, 20, seed)
 }
 
-test "so it does through many collections" {
+test "a short LET does what its joins would through many collections" {
   check_short_lets(each(Design.all), each(200, 600), 500, 1979)
 }
 

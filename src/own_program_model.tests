@@ -218,8 +218,8 @@ test "a program shows what the model does" (actions: List<Action>, room: Room) {
   check_against_model(actions, room)
 }
 
-// Generated programs seldom last long enough for this.
-test "so it does when short LETs leave the dead strings, through many collections" {
+// Generated programs seldom last through this many collections.
+test "a program shows what the model does when short LETs leave the dead strings" {
   short_let = Action.let(:by_letter, :variable(:first_scalar), [
     :variable(:same_name),
     :variable(:first_scalar),
@@ -237,8 +237,8 @@ test "so it does when short LETs leave the dead strings, through many collection
 
 type ShortLength = Int where 0 <= it <= 5
 
-// Nor do they often cut just a byte or two.
-test "so it does when short strings are cut twice, in a tight space" (
+// Generated programs seldom cut just a byte or two.
+test "a program shows what the model does when short strings are cut twice, in a tight space" (
   steps: List<(Place, ShortLength, ShortLength)>,
   room: Length,
 ) {

@@ -50,7 +50,7 @@ test "a program's descriptors and the string space have to fit in RAM" with scen
   })
 }
 
-test "so do an array's, and no --space is suggested if none would fit" with scenarios {
+test "an array has to fit in RAM, and no --space is suggested if none would do" with scenarios {
   with_tool(() => {
     expect run_source("10 DIM A$(9999)\n20 B$ = \"X\"\n")
       == refusal("my.bas: with 10,001 variables, RAM only has room for --space 35274")

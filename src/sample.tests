@@ -85,7 +85,7 @@ test "the sample is the transcript's first freeze in mid-prophecy, or its last i
 }
 
 // Drawn sessions seldom have only early freezes. Seed 9 has two in 1,200 bytes, and a calm ending.
-test "so it is in a range of spaces that fill just once or twice" with scenarios {
+test "the right sample is chosen in spaces that fill just once or twice" with scenarios {
   with_tool(() => {
     check_choice_of_sample(
       "--cards 3 --space {100 * each(8..=16)} --visitors 6 --seed {each(0..10)}"

@@ -144,14 +144,14 @@ test "a machine that's in order passes its audit" {
   expect panic_at(each(Ending.all), side, fortune_teller) is none
 }
 
-test "a changed string is noticed in any variable, at the end or on running out" {
+test "a session notices a changed string in any variable, at the end or on running out" {
   var (side, fortune_teller) = dealt(each(Design.all))
   pair.spoil_string(edit side, each(0..5), "SPOILED")
   sim.allow_panics(1)
   expect panic_at(each(Ending.all), side, fortune_teller) == "a live string has changed"
 }
 
-test "so is a back-link that leads to the wrong descriptor" {
+test "a session notices a back-link that leads to the wrong descriptor" {
   var (side, fortune_teller) = dealt(:linked)
   pair.misdirect_link(edit side, each(1..5))
   sim.allow_panics(2)
@@ -161,7 +161,7 @@ test "so is a back-link that leads to the wrong descriptor" {
   expect panic_at(:running_out, side, fortune_teller) == "a back-link leads to the wrong descriptor"
 }
 
-test "a wrong line is noticed on either machine, before it's printed" {
+test "a session notices a wrong line on either machine, before it's printed" {
   var (searched, fortune_teller) = dealt(:searched), linked = dealt(:linked).0
   match each(Design.all) {
     :searched => pair.spoil_string(edit searched, teller.line_variable, "SPOILED")
@@ -178,7 +178,7 @@ test "a wrong line is noticed on either machine, before it's printed" {
   expect runtime.last_stop()?.message == "a machine told the wrong fortune"
 }
 
-test "so it is when nobody is watching" {
+test "a session notices a wrong line even when nobody is watching" {
   var (side, fortune_teller) = dealt(each(Design.all))
   for card in 2..5 { pair.spoil_string(edit side, card, "SPOILED") }
 

@@ -66,7 +66,7 @@ test "without links, a cut only changes the descriptor's length" {
   expect space.ram == concat([[3, 3, 0], "HERON"]) and work.cycles() == 250
 }
 
-test "with them, it writes a new back-link, and marks the rest as dead however small it is" {
+test "with links, a cut writes a new back-link, and marks the rest as dead however small it is" {
   (keep, bytes, trailers) = each(
     (0, concat(["HERON", [5, 0xff]]), 1),
     (1, concat(["H", [3, 0], "ON", [2, 0xff]]), 2),
@@ -111,7 +111,7 @@ test "with links, a dump shows each string and its trailer" {
   ]
 }
 
-test "without them, each run of garbage is one row, even beside the free space" {
+test "without links, a dump shows each run of garbage as one row, even beside the free space" {
   var space = littered(:searched), work = Work()
   for slot in 1..=2 { space.release(slot, edit work) }
   expect space.dump().map(row => (row.address, row.bytes.size, row.content))
@@ -282,7 +282,10 @@ test "the audit agrees with a plain one, whatever one byte is changed to" {
   }
 }
 
-test "so it does after several changes" (design: Design, changes: List<(u8, u8)>) {
+test "the audit agrees with a plain one after several changes" (
+  design: Design,
+  changes: List<(u8, u8)>,
+) {
   var space = littered(design)
   for (at, byte) in changes {
     space.ram[at % space.ram.size] = byte % 48
@@ -445,7 +448,7 @@ test "the collectors leave the same RAM and count the same work as plain ones" (
   check_against_plain(design, Int(last_slot) + 1, joins, longest, seed)
 }
 
-test "so they do on either side of a vector, a group, and sharing among cores" {
+test "the collectors match plain ones on either side of a vector, a group, and sharing among cores" {
   descriptors = each(1, 31, 32, 33, 63, 64, 65, 127, 128, 129, 383, 384, 385, 1000)
   check_against_plain(each(Design.all), descriptors, 3 * descriptors, 60, descriptors)
 }

@@ -80,11 +80,11 @@ fn check_against_plain(cards: Cards, visitors: Size, seed: Int) {
 
 type FewCards = Int where 1 <= it <= 12
 
-test "she runs the same statements as the plain teller" (cards: FewCards, seed: Int) {
+test "the teller runs the same statements as the plain one" (cards: FewCards, seed: Int) {
   check_against_plain(cards, 3, seed)
 }
 
-test "so she does with the largest deck, over a long session" {
+test "the teller agrees with the plain one on the largest deck, over a long session" {
   check_against_plain(max_cards, 500, 1979)
 }
 
@@ -105,7 +105,10 @@ fn run_on_lists(edit values: List<List<u8>>, statement: Statement, expected: Exp
   })
 }
 
-test "she expects just what her statements leave in plain lists" (cards: FewCards, seed: Int) {
+test "the teller expects just what her statements leave in plain lists" (
+  cards: FewCards,
+  seed: Int,
+) {
   var teller = Teller(cards, seed), values = List.filled(variables_for(cards), List<u8>())
   teller.deal((statement, expected) => run_on_lists(edit values, statement, expected))
   for _ in 0..3 {
