@@ -1,6 +1,4 @@
-import runtime
 import sim
-import tasks
 
 fn describe(event: Event) -> Text {
   match event {
@@ -127,15 +125,11 @@ fn spoiled(design: Design, variable: Slot) -> Interpreter {
 
 // The message of the panic that the rest of a program ends in, if it does.
 fn panic_in(source: Str, interpreter: Interpreter) -> Text? {
-  tasks.isolated(() => {
+  pair.panic_message(() => {
     var rest = copy interpreter
     rest.run_lines(basic.parse(source).lines, _ => {})
     _ = rest.finish()
-  }) catch _ {
-    return (try runtime.last_stop()).message
-  }
-
-  none
+  })
 }
 
 const too_long = "1 A$=\"{"X".repeat(255)}\"+\"X\""

@@ -1,6 +1,4 @@
-import runtime
 import sim
-import tasks
 import ./space { Part }
 
 fn scenes_of(setup: Setup, most_scenes: Int = Int.max_value()) -> (List<Scene>, Pair<Stage>) {
@@ -125,18 +123,14 @@ type Ending = finishing | running_out
 
 // The message of the panic that the session ends in, if it does.
 fn panic_at(ending: Ending, side: Run<Stage>, fortune_teller: Teller) -> Text? {
-  tasks.isolated(() => {
+  pair.panic_message(() => {
     var ended = copy side, twin = copy fortune_teller
     too_large = List.filled(200, u8('A'))
     match ending {
       :finishing => finish_alone(edit ended, edit twin, 0)
       :running_out => step(edit ended, :let(0, [Part.of(too_large)]), twin.expected, :dealing)
     }
-  }) catch _ {
-    return (try runtime.last_stop()).message
-  }
-
-  none
+  })
 }
 
 test "a machine that's in order passes its audit" {
@@ -169,13 +163,13 @@ test "a session notices a wrong line on either machine, before it's printed" {
   }
 
   sim.allow_panics(1)
-  expect tasks.isolated(() => {
+  message = pair.panic_message(() => {
     var session = Session { runs: Pair { searched, linked } }
     var scene = Scene { stage: :dealing, events: [] }
     session.step(:print_line, fortune_teller.expected, edit scene)
-  }) fails tasks.StopReport { .. }
+  })
 
-  expect runtime.last_stop()?.message == "a machine told the wrong fortune"
+  expect message == "a machine told the wrong fortune"
 }
 
 test "a session notices a wrong line even when nobody is watching" {
@@ -183,10 +177,10 @@ test "a session notices a wrong line even when nobody is watching" {
   for card in 2..5 { pair.spoil_string(edit side, card, "SPOILED") }
 
   sim.allow_panics(1)
-  expect tasks.isolated(() => {
+  message = pair.panic_message(() => {
     var unwatched = copy side, twin = copy fortune_teller
     finish_alone(edit unwatched, edit twin, 1)
-  }) fails tasks.StopReport { .. }
+  })
 
-  expect runtime.last_stop()?.message == "a machine told the wrong fortune"
+  expect message == "a machine told the wrong fortune"
 }
