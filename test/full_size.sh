@@ -2,22 +2,7 @@
 # Runs the built program at the sizes that the spec speaks of. It panics if either machine prints
 # or holds a wrong string, so the exit codes check that too.
 set -eu
-
-# Runs the program with a time limit, keeps its output in the file out, and checks its exit code.
-run() {
-  expected_code=$1
-  shift
-  code=0
-  timeout 30 "$PROGRAM" "$@" > out || code=$?
-  if [ "$code" != "$expected_code" ]; then
-    echo "$*: expected exit code $expected_code, but got $code"
-    exit 1
-  fi
-}
-
-expect_line() {
-  grep -qE -- "$1" out || { echo "expected '$1' in:"; cat out; exit 1; }
-}
+. "$(dirname "$0")/helpers.sh"
 
 # With the defaults, the old machine freezes for minutes and the new one for less than a second.
 run 0

@@ -28,7 +28,7 @@ check --run my.bas
 heading 40,960 '2,500 cards, 100,000,000 visitors, seed 1979.' > expected
 check --visitors 100000000
 
-# So it is however much was printed, and whatever kind of silent work follows.
+# Nothing is lost however much was printed, and whatever kind of silent work follows.
 million_parts=$(awk 'BEGIN { printf "A$=A$"; for (n = 1; n < 1000000; n++) printf "+A$" }')
 for lines in 1 10001; do
   { heading 40,960 'Running my.bas, with 1 variable.'; yes '  HI' | head -n $lines; } > expected
@@ -39,7 +39,7 @@ for lines in 1 10001; do
   done
 done
 
-# So it is when the work has the only core.
+# Nothing is lost when the work has the only core.
 export STET_CORES=1
 heading 65,000 '1 card, 100,000,000 visitors, seed 1979.' > expected
 check --cards 1 --space 65000 --visitors 100000000
