@@ -30,14 +30,11 @@ These hold for the teller, and for any program that's given to `--run`.
     Naming the cards isn't a reading.
 
 ## Other rules
-- A machine that runs out of space stops, and so does one whose join would pass 255 bytes. The other
-  carries on, the report is still printed, and the exit code is 1.
-- Both machines get the same string space, and the links come out of it.
 - The descriptors and the string space share 65,280 bytes of RAM. Options that need more are
   refused, with the largest `--space` that would fit, if any would. A mistake in a program's text is
   reported ahead of that.
 - A join needs room for its result while both halves, and the variable's old string, are still live.
-- An empty string takes no space and has no link. A string has at most 255 bytes.
+- An empty string takes no space and has no link.
 - A join that's too long is refused before it looks for room, so it causes no collection.
 - A collection only starts when a new string doesn't fit, or at a FRE. A string that's already in
   place isn't copied, on either machine.
@@ -56,8 +53,7 @@ These hold for the teller, and for any program that's given to `--run`.
 - A DIM inside a loop is one declaration, and clears nothing as the loop repeats.
 - A CUT costs 250 cycles, even if it cuts nothing. With links, shortening a string also writes a
   back-link and a dead marker, and cutting it to 0 writes just the dead marker.
-- With links, a CUT of one byte leaves a filler, which costs as much to write as a dead marker and has
-  a row of its own in a dump. A CUT of two leaves a dead string with no text, shown as
-  `""  00 FF  dead`.
+- A filler costs as much to write as a dead marker, and has a row of its own in a dump. With links, a
+  CUT of two bytes leaves a dead string with no text, shown as `""  00 FF  dead`.
 - The sweep pays for a filler as for a trailer. If the filler and the byte below it spell a
   descriptor's address, which takes over 21,000 variables, it also pays to read that descriptor.

@@ -1,14 +1,32 @@
 # The Fortune Teller's Freeze
 
 The Sibyl-79 is an imaginary 1979 home computer, and its fortune teller sometimes stops dead in the
-middle of a prophecy. This command shows why, and shows the cure. It runs one session on two
-simulated machines, and reports their string collection pauses in cycles and what the cure costs in
-bytes.
+middle of a prophecy. This command shows why, and shows the cure.
+
+Each time that the computer joins two strings, it makes a new one. Strings that are still in use are
+*live*, and the rest are *dead*, or garbage. When the string space is full, everything pauses while
+a *collector* packs the live strings together.
+
+Each variable has a *descriptor*, which holds its string's length and address. To find each next
+string to move, the old collector reads every descriptor, which can take minutes in all. The cure is
+to follow each string with a *back-link* to its descriptor, so that there's nothing to search for.
+
+The command runs the same session on two simulated machines, one with each collector. It reports how
+long they paused, and how many bytes the links cost.
+
+## Running the fortune teller
+The teller names a deck of cards, each of which is a live string, and then gives each visitor a
+reading. Build the command and run it, from the top of this project:
 
     stet build -o tmp/freeze
     tmp/freeze
 
-That prints a prophecy that froze, and then the figures. Here are some of them:
+The pauses are simulated, so that takes only a few milliseconds. The report begins with a sample
+reading and the figures for both machines, and then goes on to explain them:
+
+    THE FORTUNE TELLER'S FREEZE
+    A Sibyl-79 at 1 MHz, with 40,960 bytes of string space.
+    2,500 cards, 200 visitors, seed 1979.
 
     Visitor 2:
       AH, WENDELL. THE TEA LEAVES WARNED ME.
@@ -25,26 +43,30 @@ That prints a prophecy that froze, and then the figures. Here are some of them:
     Longest pause, in cycles        201,297,362     881,815
       by the clock                   3 min 21 s      881 ms
       descriptors read                6,267,512       2,503
-    ...
+      bytes moved                        25,713      30,169
+    Average pause, in cycles        201,292,447     867,209
+    All pauses, in cycles         1,610,339,578  11,273,726
+      by the clock                  26 min 50 s      11.2 s
+    Other string work, in cycles      5,013,250   5,567,386
     Live strings at the end               2,502       2,502
       bytes of text                      25,694      25,694
       bytes of links                          0       5,004
+      bytes to spare                     15,266      10,262
 
-Other things to try:
+Here are some other things to try. `tmp/freeze --help` lists the options.
 
     tmp/freeze --transcript --visitors 20     # every fortune, and every pause
     tmp/freeze --cards 1250 --space 20480     # half the strings, a quarter of the freeze
     tmp/freeze --space 30000                  # room for the strings, but not for their links
     tmp/freeze --seed 7                       # other fortunes
 
-It exits with 1 if a machine had to stop, and with 2 for a bad option or program. On a real
-computer with four cores and AVX-512, the default run takes about 3 ms. A long one with nearly all
-of RAM in use (`--cards 4000 --space 53000 --visitors 20000`) takes about 0.12 s and 3 MB. What's
-printed reaches a file or a pipe within about a second, so a run that you interrupt keeps its output.
+Both machines get the same string space, and the links come out of it. A machine that runs out of
+space stops, and the other carries on. If a machine stops for any reason, the report is still
+printed, and the exit code is 1. A bad option or program is refused with exit code 2.
 
 ## Running your own program
-`--run FILE` runs a small BASIC program on both machines, in place of the teller. Its only other
-option is `--space`. This is test/programs/heron.bas:
+`--run FILE` runs a small BASIC program on both machines, in place of the teller. The only option
+that goes with it is `--space`. This is test/programs/heron.bas:
 
     10 REM EACH + LEAVES GARBAGE
     20 LET A$ = "IDLE " + "HERON"
@@ -55,9 +77,17 @@ option is `--space`. This is test/programs/heron.bas:
     70 FRE
     80 DUMP
 
-With `--space 48`, its first DUMP shows this, from the top of string space down. The two bytes after
-a live string are its back-link, low byte first. After a dead one, they're its length and $FF.
+Run it in a string space of 48 bytes:
 
+    tmp/freeze --run test/programs/heron.bas --space 48
+
+Its report begins like this:
+
+    THE FORTUNE TELLER'S FREEZE
+    A Sibyl-79 at 1 MHz, with 48 bytes of string space.
+    Running test/programs/heron.bas, with 2 variables.
+
+      IDLE HERON
     String space at line 60 (old search):
       $0034  5 bytes of garbage
       $002A  "IDLE HERON"  A$ at $0000
@@ -72,8 +102,13 @@ a live string are its back-link, low byte first. After a dead one, they're its l
       $0016  "EELS"  03 00  B$ at $0003
       $0009  13 bytes free
 
-Each line has a number, higher than the last, and one statement. Numbers are 0 to 65535, and spaces
-are optional. A line ends at LF, CR LF or CR, and the file may begin with a byte-order mark.
+A dump lists a machine's string space from the top down. `A$ at $0000` gives the address of that
+variable's descriptor, which takes three bytes. With back-links, the two bytes after a live string
+are that address, low byte first. After a dead string, they're its length and $FF.
+
+Each line of a program has a number, higher than the last, and one statement. Numbers are 0 to
+65535, and spaces are optional. A line ends at LF, CR LF or CR, and the file may begin with a
+byte-order mark.
 
 | Statement | What it does |
 |-|-|
@@ -91,114 +126,69 @@ element, and starts empty. A subscript is a number, or an enclosing loop's lette
 variable, or up to 255 printable ASCII characters in quotes. Variables get descriptors from $0000 in
 order of first mention, and an array gets all of its own at its DIM.
 
-A machine stops if it runs out of space, or a join would pass 255 bytes. It then skips everything
+With back-links, the bytes that a CUT gives up become a dead string. A single byte is too small for
+that, so it becomes a *filler*, which a dump shows as `1 byte of garbage`.
+
+A machine stops if it runs out of space, or if a join would pass 255 bytes. It then skips everything
 but DUMP, and the run ends when both have stopped. Any other mistake is refused before anything
-runs, by its place in the file, as in `bad.bas:5`. That's the first line that's wrong, or if there's
-none, the first FOR that has no NEXT. A file may have up to 64 MiB, counting each line end as one byte.
+runs, with its place in the file, as in `bad.bas:5`. A file may have up to 64 MiB.
 
 ## Limits
 - Adding to a string needs about three times its length, because the old string, a copy of it and
   the longer one all take room at once. With 100 bytes in `A$` and `--space 300`, `A$ = A$ + "S"`
-  stops both machines, though the figures show about 200 bytes to spare.
+  stops both machines, though the figures show about 200 bytes to spare. To see that, run
+  `tmp/freeze --run test/programs/grow.bas --space 300`.
 - A file near 64 MiB can take 1.1 GB of real memory. Without enough, the command stops with exit
   code 102.
 - The old collector really searches, so thousands of collections of a full RAM take many real
   seconds.
-- The back-links' collector pays for each filler that a CUT leaves. In a space full of fillers, it can
-  pause longer than the old search.
+- In a space full of fillers, back-links can pause longer than the old search, since their collector
+  has to pass each filler separately.
 
-## How it works
-A string variable is a descriptor of three bytes: a length and an address. Strings pile up from the
-top of RAM, and each `+` leaves garbage. When the space is full, a collector packs the live strings
-back against the top.
+## What is proved, and what is only tested
+Stet's compiler **proves** these rules, for both machines and any size of string space:
+- A collection frees all the garbage and changes no live string, even one that's halfway through a
+  join.
+- No two strings overlap, and each live string's back-link leads to its own descriptor.
+- A LET that succeeds gives its variable the joined parts, and a CUT leaves it just the characters
+  to be kept. Neither changes any other variable.
+- A machine only stops at a LET whose string would be too long, or whose next join wouldn't fit even
+  with no garbage. Stopping changes no string.
+- Given the same statements, both machines hold the same strings until one of them stops.
+- A dump accounts for every byte of the string space once, as it really is in RAM.
+- Collections, LETs and CUTs count just the steps that the Sibyl-79 would take, such as copying a
+  byte. The count for a LET whose string is too long isn't proved.
+- Reading a program's text always ends, and a FOR is only said to have no NEXT if no line was
+  refused.
 
-- **The old search** (src/search.stet) can't tell who owns a string. To find each next one to move,
-  it reads every descriptor, so 2,500 strings cost over six million reads.
-- **Back-links** (src/sweep.stet) follow each string with two bytes: the address of its descriptor,
-  or its length and a dead marker. One sweep from the top packs everything.
+**Every run checks** each line that a machine prints, and each string that it ends with, against a
+plain record of the variables. It checks the back-links at the end too, and crashes if anything is
+wrong. That these checks notice damage is only tested.
 
-Those reads all really happen. To get through them, the real computer makes a collection's searches
-side by side, in vector lanes and on every core, and runs the two machines at the same time.
+The rest is **only tested.** That includes which programs are accepted, and that the machines are
+given just the statements that you or the teller wrote. It also includes turning steps into pauses,
+the choice of the sample, the exit codes and all that's printed, even the text of a dump. It isn't
+proved that the command never crashes, or that it really does all the searching that it counts.
 
-A CUT lowers the length in the descriptor. With links, it also writes a new back-link after the text
-that's kept, and makes what's left a dead string. If only one byte is left, that becomes a filler,
-$FE, which a dump shows as `1 byte of garbage`. A back-link can end in $FE too, but unlike a filler,
-it leads to a descriptor whose string ends there.
+To check the proofs and run the tests, use these commands:
 
-src/layout.stet has the memory map, src/cycles.stet the prices, and src/words.stet the prophecies.
-Your own program is read by src/parser.stet and run by src/interpreter.stet, and src/dump.stet lists
-the string space. src/output.stet flushes the output while the machines work.
+    stet prove --thorough
+    stet test --thorough --scripts
 
-## How far to trust it
-**Proved,** for both machines and any size of RAM, in the tuned code that really runs:
-- A collection changes no live string, even one that's halfway through a join. It frees all the
-  garbage, and it always ends.
-- No two strings overlap, and each live string's back-link leads to its own descriptor. With links,
-  all garbage is marked as dead or is a filler, and is never mistaken for a live string.
-- A LET that succeeds gives its variable the joined parts, and changes no other.
-- A machine only stops at a LET that would make over 255 bytes, or whose next join wouldn't fit even
-  with no garbage. The variable's old string and the half-joined one both still take room then.
-  Stopping changes no string.
-- A CUT leaves its variable just the characters to be kept, where they lie, and changes no other
-  string. It takes no free space, never collects and never stops a machine. A stopped machine skips it.
-- Both machines hold the same strings after the same statements, until one stops.
-- FRE changes no string, frees all the garbage and counts as one pause.
-- A dump's rows cover every byte of the string space once, from the top down. Each has the bytes
-  that are in RAM, and is what it says: that descriptor's string, one dead string, one filler, a
-  whole run of garbage, or the free space. A dump changes nothing.
-- Parsing ends on any file, and doesn't panic unless its count of variables overflows, which there
-  are too few names for.
-- A FOR is only said to have no NEXT once the parser has reached the end of the file, and has refused
-  no line. No line that it reads holds a CR or an LF.
-- Each of the old collector's searches finds the next live string down.
-- Collections, LETs and CUTs count just the steps that the Sibyl-79 would take, such as copying a byte
-  or reading a descriptor. A LET counts one pause for each join that didn't fit. The counts of a LET
-  that's too long aren't proved.
-- The pauses that a LET or a FRE lists are those that it adds to the count and the total.
-- The counts of live strings, text bytes and link bytes are those of the descriptors in RAM.
+## Finding your way in the code
+NOTES.md has the rules that a change has to keep. The code is in src/:
 
-The main claims are on `Machine`, `Machine.let`, `Machine.cut`, `Space.collect`, `Space.dump`,
-`Run.step`, `Run.let` and `Run.cut`. src/rules.stet, src/costs.stet and src/proofs/dump.stet define
-their terms, and src/proofs/ has the lemmas.
+| To see | Read |
+|-|-|
+| The memory map, and the price of each step | layout.stet and cycles.stet |
+| The old collector, which uses vector instructions and every core to get through its searches | search.stet |
+| The new collector, and the back-links, dead markers and fillers that it reads | sweep.stet and trailer.stet |
+| One machine, and the two that are compared | machine.stet and pair.stet |
+| The fortune teller, her words, her session and the choice of the sample | teller.stet, words.stet, session.stet and sample.stet |
+| How your own program is read and run | source_file.stet, parser.stet and interpreter.stet |
+| The wording of the report | report.stet and program_report.stet |
+| The terms that the claims use, and the lemmas | rules.stet, let_rules.stet, costs.stet and proofs/ |
 
-**Where the proofs stop:**
-- They start from the statement that a machine is given. That it's given what you wrote is only
-  tested. That includes which programs are accepted, how loops run, and which variable, text or
-  number each statement gets.
-- They stop short of the report. It's only tested that a collection's steps become the right pause in
-  cycles, that the longest pause is the one reported, and that lines, dumps and figures are printed
-  correctly, with the right names.
-- They don't rule out every crash. The collectors, LET, CUT and dumps are proved not to panic on valid
-  arguments, unless a count of steps, cycles or pauses overflows. The teller, the interpreter and the
-  report aren't, and nothing is proved about the real computer's memory.
-- Without `--transcript`, each machine gets its own copy of the teller after the prophecy that's shown.
-  That the two copies make the same statements is only tested.
-- The counts are proved to be right, but not that this program does all the reading that it counts.
-  That takes a look at `scan` in src/search.stet.
-- LET has a quick path for short strings, which is proved to give the same strings and counts. That
-  it's ever taken is only tested.
-
-**Checked on every run,** of the teller or of your own program: each line that either machine prints,
-and each string that it holds when it finishes or stops, is compared with a plain record of the
-variables. At that point an audit checks every back-link too. A difference would be a panic.
-
-It's proved that the audit is always made, and for the teller, that the comparisons are too. That
-these checks notice damage is only tested, by spoiling a machine on purpose.
-
-**Only tested:**
-- The teller and the audit agree with plain versions of them, and a collection passes the audit.
-- A session passes every statement to the machines, and less room never changes a fortune.
-- Each collection's price matches formulas worked out by hand.
-- A transcript shows just the pauses that the figures describe.
-- No subscript of an accepted program leaves its array. A refusal names the first bad line, or else
-  the first FOR that's left open.
-- A file gets the same answer with any line ends, and with or without a byte-order mark.
-- If the old machine froze in any reading, the sample shows a freeze.
-- What's been printed reaches a file or a pipe while long work goes on.
-- Generated programs show the same lines, pauses and dumps as a plain model of both machines, down
-  to the text of each dead string.
-- The report's wording and figures, its message for running out, and the exit codes.
-
-The proved code is also tested against plain models, on generated programs. The scripts in test/
-run the built program with all of RAM in use, on one, two and four cores, and on the largest files,
-and interrupt it in the middle of long work.
+Most tests are in a .tests file beside their module. Those of the whole command are in main.tests,
+sample.tests, own_program.tests and refusals.tests, and own_program_model.tests compares `--run`
+with a plain model. The scripts in test/ try the built command on the largest inputs and Ctrl-C.

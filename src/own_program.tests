@@ -61,6 +61,10 @@ test "a machine that has run out still shows its string space" with scenarios {
   check_program("tight", "--space 16", exit_code: 1)
 }
 
+test "adding to a string needs three times its length, whatever seems to be spare" with scenarios {
+  check_program("grow", "--space 300", exit_code: 1)
+}
+
 test "a join of over 255 bytes stops both machines, and nothing more is run" with scenarios {
   check_program("long", exit_code: 1)
 }
