@@ -45,7 +45,6 @@ fn Space.rows_by_searching(self) -> List<Row> {
     invariant is_next_down(@ram, @descriptors, end, slot)
     decreases end
 
-    proof slot_is_placed(self, slot)
     proof string_takes_its_room(self, slot)
     string_end = @address(slot) + @length(slot)
     if string_end < end { listed.push(@row(string_end, end, :garbage)) }

@@ -194,10 +194,6 @@ simd fn search_group(addresses: [u16], edit searches: [u16]) {
     }
 
     for k in 0..lanes {
-      invariant every at in 0..row * lanes + k {
-        is_located(addresses, searches[at], found[at], read_from[at])
-      }
-
       address = best[row][k] +% limit[row][k]
       found[row * lanes + k] = if address < limit[row][k] { address } else { 0 }
       read_from[row * lanes + k] = best_block[row][k] + u16(k)

@@ -84,6 +84,7 @@ proof fn cutting_keeps_layout(was: Space, now: Space, slot: Int, keep: Size) {
     if other != slot { now.keeps(was, other) }
   }
 
+  // The old garbage is untouched, and what was cut off joins it.
   prove is_garbage(now.design, now.ram, now.bottom, now.ram.size, was.garbage)
   prove is_garbage(now.design, now.ram, now.bottom, now.ram.size, now.garbage)
   prove every at in now.bottom..now.ram.size {
